@@ -1,0 +1,62 @@
+// The stored data, and the rules that every change to it has to pass.
+import server/saved_state { Tx }
+import server/store
+import ./sites { Site }
+
+pub data Keeper { id: Text, name: Text }
+pub data Tower { keeper: Keeper? = none }
+
+pub fn Tower.is_kept_by(self, member_id: Str) -> Bool {
+  @keeper is some(keeper) and keeper.id == member_id
+}
+
+pub data TowerIndexes { keeper: store.Index<Text> }
+
+pub TowerIndexes is store.Indexes<Text, Tower> {
+  fn add_keys(edit self, _site_name: Text, tower: Tower) {
+    if tower.keeper is some(keeper) { @keeper.add_unique(keeper.id) }
+  }
+}
+
+pub type State {
+  // By the site's name. A tower that nobody has ever adopted has no row.
+  pub towers: store.Table<Text, Tower, store.InMemory, TowerIndexes> = store.Table(),
+}
+
+pub State is store.Tables
+
+pub const database = saved_state.Database<State>.new()
+
+pub fn State.tower(self, site: Site) -> Tower { @towers.get(site.name) else Tower {} }
+
+// Frees a removed member's tower. The library calls it as that member.
+pub fn State.remove_member(edit self, edit tx: Tx, _member_id: Str) {
+  State { towers: _ } = self  // A new table won't compile until it's listed here.
+  for site in Site.all {
+    tower = @tower(site)
+    if tower.is_kept_by(tx.user_id) { @towers.put(site.name, Tower { ..tower, keeper: none }) }
+  }
+}
+
+// Whether `holds` is true of each tower that changed, given as it was and as it is.
+fn all_tower_changes(before: State, after: State, holds: fn(Tower, Tower) -> Bool) -> Bool {
+  after.towers.all_changes(before.towers, (_, was, now) => {
+    holds(was else Tower {}, now else Tower {})
+  })
+}
+
+pub State is saved_state.Stored {
+  keeps_members = true
+
+  fn rules(before: State, after: State, edit tx: Tx) {
+    State { towers: _ } = after  // A new table won't compile until it's listed here.
+
+    fair_handover = all_tower_changes(before, after, (was, now) => {
+      is_adopted = was.keeper is none and now.is_kept_by(tx.user_id)
+      is_given_up = now.keeper is none and was.is_kept_by(tx.user_id)
+      now.keeper == was.keeper or is_adopted or is_given_up
+    })
+
+    tx.guard_rule("nobody takes a tower from its keeper", fair_handover)
+  }
+}

@@ -1,0 +1,23 @@
+// These tests break each rule in `State.rules` on purpose. The routes never do, so nothing else
+// would notice if a rule were weakened or removed.
+
+fn kept_by(id: Str) -> Tower { Tower { keeper: Keeper { id, name: id } } }
+
+// Whether the rules let `user_id` make this edit, on a coast where Ann keeps Gull Ness.
+fn is_allowed(user_id: Str, make_edit: fn(edit State)) -> Bool {
+  var before = State {}
+  before.towers.put("gull_ness", kept_by("ann"))
+  var after = copy before, tx = saved_state.fake_tx(user_id, Moment.epoch())
+  make_edit(edit after)
+  saved_state.run_rules(before, after, edit tx)
+  tx.broken_rule is none
+}
+
+test "nobody takes a tower from its keeper" {
+  expect is_allowed("bo", state => state.towers.put("far_ness", kept_by("bo")))
+  expect is_allowed("ann", state => state.towers.put("gull_ness", Tower {}))
+  expect not is_allowed("bo", state => state.towers.put("far_ness", kept_by("cy")))
+  expect not is_allowed("bo", state => state.towers.put("gull_ness", kept_by("bo")))
+  expect not is_allowed("bo", state => state.towers.put("gull_ness", Tower {}))
+  expect not is_allowed("bo", state => state.towers.remove("gull_ness"))
+}

@@ -1,0 +1,28 @@
+// The routes for towers and their keepers.
+import json { Json }
+import server/http { Request, Response, SignedIn }
+import server/verbs { Verbs }
+import ./access
+import ./sites { Site }
+import ./state { database, Keeper, Tower }
+
+pub fn add_routes(edit router: http.Router<Text>) {
+  router.write("POST /towers/:site/keeper", adopt)
+}
+
+data TowerReply { site: Site, title: Text, keeper: Text? }
+TowerReply is Json { writes_null = true }
+
+fn tower_reply(site: Site, tower: Tower) -> TowerReply {
+  TowerReply { site, title: site.title, keeper: tower.keeper?.name }
+}
+
+fn adopt(caller: SignedIn<Text>, request: Request, site: Site) -> Response {
+  database.write(request, caller, (state, tx) => {
+    var tower = access.tower_to_adopt(state, tx, site)
+    member = tx.members.get(tx.user_id) else panic("a signed-in caller is a member")
+    tower.keeper = Keeper { id: tx.user_id, name: member.name }
+    state.towers.put(site.name, tower)
+    http.json_of(200, tower_reply(site, tower))
+  })
+}
