@@ -3,7 +3,7 @@
 import error
 import server/saved_state { Tx }
 import ./sites { Site }
-import ./state { State, Tower }
+import ./state { harbor_master_role, State, Tower }
 
 pub fn tower_to_adopt(state: State, tx: Tx, site: Site) -> Tower {
   tower = state.tower(site)
@@ -16,4 +16,19 @@ pub fn tower_to_adopt(state: State, tx: Tx, site: Site) -> Tower {
   }
 
   tower
+}
+
+pub fn own_tower(state: State, tx: Tx, site: Site) -> Tower {
+  tower = state.tower(site)
+  if not tower.is_kept_by(tx.user_id) {
+    fail error.new(403, "You aren't this tower's keeper.", code: "not_your_tower")
+  }
+
+  tower
+}
+
+// The harbor master may relieve any keeper, so that an absent one doesn't hold a tower for ever.
+pub fn tower_to_release(state: State, tx: Tx, site: Site) -> Tower {
+  if tx.role >= harbor_master_role { return state.tower(site) }
+  own_tower(state, tx, site)
 }

@@ -10,7 +10,7 @@ import server/http
 import server/members
 import server/saved_state
 import ./accounts
-import ./state { database }
+import ./state { database, harbor_master_role }
 import ./towers
 
 fn add_routes(edit router: http.Router<Text>) {
@@ -24,16 +24,27 @@ fn sign_in(request: http.SignInRequest) -> auth.SignIn<Text> {
 }
 
 // HOSTS lists the names that the server answers to, and DATA is the folder for its data.
+// HARBOR_MASTER and HARBOR_MASTER_PASSWORD create the harbor master's account.
 fn main() {
   system.private_file_modes()  // so that this machine's other users can't read what it saves
   host = settings.host("HOST") else "127.0.0.1"
   port = settings.port("PORT") else 8080
 
-  http_config = http.Config { max_body: 65_536, logged_params: ["site"] }
+  http_config = http.Config {
+    max_body: 65_536,
+    logged_params: ["site"],
+    staff_role: harbor_master_role,
+  }
 
   // Check the settings first, since opening the data may upgrade it, and that can't be undone.
   http_config.validate(host)
   with saved_state.Store = database.open() {
+    members.add_admin_from_env(
+      "HARBOR_MASTER",
+      "HARBOR_MASTER_PASSWORD",
+      database,
+      harbor_master_role,
+    )
     cores.each(config.core_count(port), _ => {
       http.serve(
         host,

@@ -2,7 +2,18 @@
 import tasks
 import server/scenarios { Reply, TestClient, anonymous, as_user, day, kill, start, wait }
 
-fn with_server(scenario: fn()) { scenarios.run(main, scenario) }
+fn with_server(scenario: fn()) {
+  scenarios.run(
+    main,
+    settings: ["HARBOR_MASTER=master", "HARBOR_MASTER_PASSWORD=master password"],
+    scenario,
+  )
+}
+
+fn log_in(name: Str) -> TestClient {
+  as_user(name)
+    .with_login(anonymous().post("/login", "name={name}&password={name}+password", :form))
+}
 
 fn sign_up(name: Str) -> TestClient {
   as_user(name).with_login(anonymous().post("/join", "name={name}&password={name}+password", :form))
@@ -44,5 +55,19 @@ test "a deleted account's tower is free again" with scenarios {
     expect ann.call("DELETE", "/me", `{"password":"ann password"}`).status() == 204
     wait(1m)
     expect adopt(bo, "gull_ness").text_at("keeper") == "bo"
+  })
+}
+
+test "a tower is given up only by its keeper or the harbor master" with scenarios {
+  with_server(() => {
+    (ann, bo) = (sign_up("ann"), sign_up("bo"))
+    expect adopt(ann, "gull_ness").status() == 200
+    expect refusal(bo.delete("/towers/gull_ness/keeper")) == "403 not_your_tower"
+    expect bo.get("/towers").text_at("towers.0.keeper") == "ann"
+
+    expect ann.delete("/towers/gull_ness/keeper").status() == 204
+    expect adopt(bo, "gull_ness").status() == 200
+    expect log_in("master").delete("/towers/gull_ness/keeper").status() == 204
+    expect bo.get("/towers/gull_ness").json_at("keeper") == "null"
   })
 }

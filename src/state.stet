@@ -3,6 +3,8 @@ import server/saved_state { Tx }
 import server/store
 import ./sites { Site }
 
+pub const harbor_master_role = 1
+
 pub data Keeper { id: Text, name: Text }
 pub data Tower { keeper: Keeper? = none }
 
@@ -51,9 +53,11 @@ pub State is saved_state.Stored {
   fn rules(before: State, after: State, edit tx: Tx) {
     State { towers: _ } = after  // A new table won't compile until it's listed here.
 
+    is_harbor_master = tx.role >= harbor_master_role
+
     fair_handover = all_tower_changes(before, after, (was, now) => {
       is_adopted = was.keeper is none and now.is_kept_by(tx.user_id)
-      is_given_up = now.keeper is none and was.is_kept_by(tx.user_id)
+      is_given_up = now.keeper is none and (was.is_kept_by(tx.user_id) or is_harbor_master)
       now.keeper == was.keeper or is_adopted or is_given_up
     })
 

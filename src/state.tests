@@ -5,9 +5,10 @@ fn kept_by(id: Str) -> Tower { Tower { keeper: Keeper { id, name: id } } }
 
 // Whether the rules let `user_id` make this edit, on a coast where Ann keeps Gull Ness.
 fn is_allowed(user_id: Str, make_edit: fn(edit State)) -> Bool {
+  role = if user_id == "master" { harbor_master_role } else { 0 }
   var before = State {}
   before.towers.put("gull_ness", kept_by("ann"))
-  var after = copy before, tx = saved_state.fake_tx(user_id, Moment.epoch())
+  var after = copy before, tx = saved_state.fake_tx(user_id, Moment.epoch(), role)
   make_edit(edit after)
   saved_state.run_rules(before, after, edit tx)
   tx.broken_rule is none
@@ -20,4 +21,9 @@ test "nobody takes a tower from its keeper" {
   expect not is_allowed("bo", state => state.towers.put("gull_ness", kept_by("bo")))
   expect not is_allowed("bo", state => state.towers.put("gull_ness", Tower {}))
   expect not is_allowed("bo", state => state.towers.remove("gull_ness"))
+}
+
+test "the harbor master can free a tower, but not hand it to someone" {
+  expect is_allowed("master", state => state.towers.put("gull_ness", Tower {}))
+  expect not is_allowed("master", state => state.towers.put("gull_ness", kept_by("bo")))
 }
