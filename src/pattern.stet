@@ -1,0 +1,81 @@
+// A light's repeating pattern of flashes, and the fragments of it that a ship catches.
+
+import json { Json }
+
+// A beat is true if the lamp is lit. In text, that's `*`, and a dark beat is `-`.
+pub type Beats = List<Bool>
+
+pub const max_beats = 12
+
+// Each way of flashing has just one Pattern, whichever beat its keeper began writing at, and
+// however many times they wrote it out. So `==` compares patterns, and no other code knows a
+// starting point.
+pub type Pattern { beats: Beats } where not beats.is_empty()
+
+pub Pattern is Equal
+pub Pattern is Json
+
+pub Pattern is Shown {
+  fn text(self) -> Text { write_beats(@beats) }
+}
+
+pub Pattern is FromText {
+  misfit = "must be 2 to 12 beats of * (lit) and - (dark), with at least one of each"
+  fn read(text: Str) -> Pattern? { Pattern.of(try read_beats(text)) }
+}
+
+pub fn read_beats(text: Str) -> Beats? {
+  if not text.bytes.all(mark => mark is '*' | '-') { return none }
+  text.bytes.map(mark => mark == '*')
+}
+
+pub fn write_beats(beats: [Bool]) -> Text {
+  var text = ""
+  for is_lit in beats {
+    text.push(if is_lit { '*' } else { '-' })
+  }
+
+  text
+}
+
+// Returns none unless the beats flash, and fit the clockwork.
+pub fn Pattern.of(beats: [Bool]) -> Pattern? {
+  if beats.size > max_beats or not beats.has(true) or not beats.has(false) { return none }
+  Pattern { beats: shortest_cycle(brightest_start(beats)) }
+}
+
+fn started_at(beats: [Bool], start: Int) -> Beats { beats[start..] + beats[..start] }
+
+// Of all the beats to start from, picks the one that puts the most light first.
+fn brightest_start(beats: [Bool]) -> Beats {
+  var best = copy beats
+  for start in 1..beats.size {
+    turned = started_at(beats, start)
+    if turned > best { best = turned }
+  }
+
+  best
+}
+
+fn shortest_cycle(beats: [Bool]) -> Beats {
+  for size in 1..beats.size {
+    if started_at(beats, size) == beats { return copy beats[..size] }
+  }
+
+  copy beats
+}
+
+pub fn Pattern.period(self) -> Int { @beats.size }
+
+// What someone sees who watches for `size` beats, from the beat `start` on.
+pub fn Pattern.fragment(self, start: Size, size: Size) -> Beats {
+  List.filled_by(size, at => @beats[(start + at) % @beats.size])
+}
+
+pub fn Pattern.could_show(self, fragment: [Bool]) -> Bool {
+  for start in 0..@beats.size {
+    if @fragment(start, fragment.size) == fragment { return true }
+  }
+
+  false
+}
