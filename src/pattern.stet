@@ -40,18 +40,43 @@ pub fn write_beats(beats: [Bool]) -> Text {
 
 // Returns none unless the beats flash, and fit the clockwork.
 pub fn Pattern.of(beats: [Bool]) -> Pattern? {
+  claim (result is not none) == (beats.size <= 12 and beats.has(true) and beats.has(false))
+
   if beats.size > max_beats or not beats.has(true) or not beats.has(false) { return none }
   Pattern { beats: shortest_cycle(brightest_start(beats)) }
+}
+
+// The same cycle of beats, written from the beat `start` on.
+spec fn turned(beats: [Bool], start: Int) -> [Bool] {
+  if 0 <= start <= beats.size { beats[start..] + beats[..start] } else { beats }
+}
+
+pub proof fn starting_point_never_matters(beats: [Bool], other: [Bool], start: Int) {
+  require 0 <= start < beats.size, other == beats[start..] + beats[..start]
+  claim Pattern.of(other) == Pattern.of(beats)
+
+  prove every at in 0..beats.size { turned(other, at) == turned(beats, (start + at) % beats.size) }
+  prove every at in 0..beats.size { turned(beats, at) == turned(other, (at + beats.size - start) % beats.size) }
+  prove brightest_start(other) == brightest_start(beats)
 }
 
 fn started_at(beats: [Bool], start: Int) -> Beats { beats[start..] + beats[..start] }
 
 // Of all the beats to start from, picks the one that puts the most light first.
 fn brightest_start(beats: [Bool]) -> Beats {
+  claim beats.is_empty() or any start in 0..beats.size { result == turned(beats, start) }
+  claim every start in 0..beats.size { turned(beats, start) <= result }
+
   var best = copy beats
+  spec var best_start = 0
   for start in 1..beats.size {
-    turned = started_at(beats, start)
-    if turned > best { best = turned }
+    invariant 0 <= best_start < start and best == turned(beats, best_start)
+    invariant every earlier in 0..start { turned(beats, earlier) <= best }
+    candidate = started_at(beats, start)
+    if candidate > best {
+      best = candidate
+      spec best_start = start
+    }
   }
 
   best
