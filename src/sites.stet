@@ -1,6 +1,7 @@
 // The twelve places where a ruined tower stands, from west to east.
 
 import json { Json }
+import ./point { Point }
 
 // `x` is miles east and `y` is miles south of the map's corner. `cliff` is the miles of horizon
 // that the ground gives a tower before any of it is rebuilt.
@@ -20,3 +21,5 @@ pub table Site | title: Str      | x: Int | y: Int | cliff: Int {
 }
 
 pub Site is Json
+
+pub fn Site.place(self) -> Point { Point { x: @x, y: @y } }

@@ -1,0 +1,99 @@
+// The land, the reefs and the sea, and what can be seen across them.
+
+import ./point { Point }
+
+// A reef wrecks a ship as land does, but is too low to hide a light.
+pub type Ground = sea | reef | land
+
+// Each square mile is all one kind of ground, and a Point stands for the middle of its square.
+pub type Coast { rows: List<List<Ground>> }
+
+pub const map_text: Str = embed "coast.txt"
+pub const home = Coast.parse(map_text)
+
+pub fn Coast.parse(text: Str) -> Coast {
+  Coast { rows: text.lines().map(line => line.bytes.map(ground_of)) }
+}
+
+fn ground_of(mark: u8) -> Ground {
+  match mark {
+    '.' => :sea
+    '*' => :reef
+    '#' => :land
+    else => panic("a map has only sea, reefs and land")
+  }
+}
+
+pub fn Coast.width(self) -> Size { @rows[0].size }
+pub fn Coast.height(self) -> Size { @rows.size }
+
+// Past the map's edges there's open sea.
+pub fn Coast.ground(self, at: Point) -> Ground {
+  if 0 <= at.y < @rows.size and 0 <= at.x < @rows[at.y].size { @rows[at.y][at.x] } else { :sea }
+}
+
+// Whether there's nothing but sea within `moves` of `center`.
+pub fn Coast.has_sea_room(self, center: Point, moves: Int) -> Bool {
+  claim result == every y in center.y - moves..center.y + moves + 1 {
+    every x in center.x - moves..center.x + moves + 1 { @ground(Point { x, y }) is :sea }
+  }
+
+  for y in center.y - moves..center.y + moves + 1 {
+    for x in center.x - moves..center.x + moves + 1 {
+      if @ground(Point { x, y }) is not :sea { return false }
+    }
+  }
+
+  true
+}
+
+// Whether the straight line from a tower to a ship touches no land but the square that the tower
+// stands on. Grazing a corner counts, so light doesn't leak between two squares that meet at one.
+pub fn Coast.is_in_view(self, tower: Point, ship: Point) -> Bool {
+  claim result == every square: Point { not @hides(square, tower, ship) }
+
+  for y in min(tower.y, ship.y)..max(tower.y, ship.y) + 1 {
+    for x in min(tower.x, ship.x)..max(tower.x, ship.x) + 1 {
+      square = Point { x, y }
+      if square != tower and @ground(square) is :land and line_touches(tower, ship, square) {
+        return false
+      }
+    }
+  }
+
+  true
+}
+
+// Whether the endless line through `from` and `to` touches a square.
+fn line_touches(from: Point, to: Point, square: Point) -> Bool {
+  (line, aside) = (to.minus(from), square.minus(from))
+  2 * (line.x * aside.y - line.y * aside.x).abs() <= line.x.abs() + line.y.abs()
+}
+
+spec fn Coast.hides(self, square: Point, tower: Point, ship: Point) -> Bool {
+  square != tower
+    and @ground(square) is :land
+    and min(tower.x, ship.x) <= square.x <= max(tower.x, ship.x)
+    and min(tower.y, ship.y) <= square.y <= max(tower.y, ship.y)
+    and line_touches(tower, ship, square)
+}
+
+// Whether the spot that's `part / whole` of the way from `from` to `to` is in or on a square.
+pub spec fn passes_over(from: Point, to: Point, part: Int, whole: Int, square: Point) -> Bool {
+  0 <= part <= whole
+    and whole > 0
+    and -whole <= 2 * (part * (to.x - from.x) - whole * (square.x - from.x)) <= whole
+    and -whole <= 2 * (part * (to.y - from.y) - whole * (square.y - from.y)) <= whole
+}
+
+pub proof fn no_view_passes_over_land(
+  coast: Coast,
+  tower: Point,
+  ship: Point,
+  part: Int,
+  whole: Int,
+  square: Point,
+) {
+  require square != tower, passes_over(tower, ship, part, whole, square)
+  claim if coast.is_in_view(tower, ship) { coast.ground(square) is not :land }
+}
