@@ -51,6 +51,9 @@ pub fn Coast.has_sea_room(self, center: Point, moves: Int) -> Bool {
 // stands on. Grazing a corner counts, so light doesn't leak between two squares that meet at one.
 pub fn Coast.is_in_view(self, tower: Point, ship: Point) -> Bool {
   claim result == every square: Point { not @hides(square, tower, ship) }
+  claim if result { @has_no_land_between(tower, ship) } by {
+    if result { nothing_is_between(self, tower, ship) }
+  }
 
   for y in min(tower.y, ship.y)..max(tower.y, ship.y) + 1 {
     for x in min(tower.x, ship.x)..max(tower.x, ship.x) + 1 {
@@ -70,30 +73,50 @@ fn line_touches(from: Point, to: Point, square: Point) -> Bool {
   2 * (line.x * aside.y - line.y * aside.x).abs() <= line.x.abs() + line.y.abs()
 }
 
-spec fn Coast.hides(self, square: Point, tower: Point, ship: Point) -> Bool {
-  square != tower
-    and @ground(square) is :land
-    and min(tower.x, ship.x) <= square.x <= max(tower.x, ship.x)
+spec fn lies_between(tower: Point, ship: Point, square: Point) -> Bool {
+  (east, south) = (ship.x - tower.x, ship.y - tower.y)
+  min(tower.x, ship.x) <= square.x <= max(tower.x, ship.x)
     and min(tower.y, ship.y) <= square.y <= max(tower.y, ship.y)
-    and line_touches(tower, ship, square)
+    and 2 * (east * (square.y - tower.y) - south * (square.x - tower.x)).abs()
+      <= east.abs() + south.abs()
+}
+
+spec fn Coast.hides(self, square: Point, tower: Point, ship: Point) -> Bool {
+  square != tower and @ground(square) is :land and lies_between(tower, ship, square)
 }
 
 // Whether the spot that's `part / whole` of the way from `from` to `to` is in or on a square.
-pub spec fn passes_over(from: Point, to: Point, part: Int, whole: Int, square: Point) -> Bool {
+spec fn passes_over(from: Point, to: Point, part: Int, whole: Int, square: Point) -> Bool {
   0 <= part <= whole
     and whole > 0
     and -whole <= 2 * (part * (to.x - from.x) - whole * (square.x - from.x)) <= whole
     and -whole <= 2 * (part * (to.y - from.y) - whole * (square.y - from.y)) <= whole
 }
 
-pub proof fn no_view_passes_over_land(
-  coast: Coast,
-  tower: Point,
-  ship: Point,
-  part: Int,
-  whole: Int,
-  square: Point,
-) {
-  require square != tower, passes_over(tower, ship, part, whole, square)
-  claim if coast.is_in_view(tower, ship) { coast.ground(square) is not :land }
+// No spot on the way from the tower to the ship is on land, apart from the tower's own square.
+pub spec fn Coast.has_no_land_between(self, tower: Point, ship: Point) -> Bool {
+  every square: Point {
+    every part: Int {
+      every whole: Int {
+        if square != tower and passes_over(tower, ship, part, whole, square) {
+          @ground(square) is not :land
+        }
+      }
+    }
+  }
+}
+
+proof fn spot_is_between(tower: Point, ship: Point, part: Int, whole: Int, square: Point) {
+  claim if passes_over(tower, ship, part, whole, square) { lies_between(tower, ship, square) }
+}
+
+proof fn nothing_is_between(coast: Coast, tower: Point, ship: Point) {
+  require every square: Point { not coast.hides(square, tower, ship) }
+  claim coast.has_no_land_between(tower, ship)
+
+  prove every square: Point, part: Int, whole: Int {
+    if passes_over(tower, ship, part, whole, square) { lies_between(tower, ship, square) }
+  } by {
+    spot_is_between(tower, ship, part, whole, square)
+  }
 }
