@@ -2,6 +2,7 @@
 
 import error
 import server/saved_state { Tx }
+import ./restoration { hours_per_day }
 import ./sites { Site }
 import ./state { harbor_master_role, State, Tower }
 
@@ -30,5 +31,12 @@ pub fn own_tower(state: State, tx: Tx, site: Site) -> Tower {
 // The harbor master may relieve any keeper, so that an absent one doesn't hold a tower for ever.
 pub fn tower_to_release(state: State, tx: Tx, site: Site) -> Tower {
   if tx.role >= harbor_master_role { return state.tower(site) }
-  own_tower(state, tx, site)
+  tower = own_tower(state, tx, site)
+
+  // Otherwise one supporter could spend the day's hours of every free tower in turn.
+  if tower.hours_left < hours_per_day {
+    fail error.conflict("You've worked here today, so stay until tomorrow.", code: "worked_today")
+  }
+
+  tower
 }

@@ -1,4 +1,5 @@
 // These tests run the real server on a simulated network, disk and clock.
+import json
 import tasks
 import server/scenarios { Reply, TestClient, anonymous, as_user, day, kill, start, wait }
 
@@ -69,5 +70,76 @@ test "a tower is given up only by its keeper or the harbor master" with scenario
     expect adopt(bo, "gull_ness").status() == 200
     expect log_in("master").delete("/towers/gull_ness/keeper").status() == 204
     expect bo.get("/towers/gull_ness").json_at("keeper") == "null"
+  })
+}
+
+fn set_pattern(client: TestClient, site: Str, pattern: Str) -> Reply {
+  client.put("/towers/{site}/pattern", json.object().put("pattern", pattern).finish())
+}
+
+// Signs up a keeper, who spends five of the day's hours on a storey, a lamp and a pattern.
+fn light_up(name: Str, site: Str, pattern: Str) -> TestClient {
+  keeper = sign_up(name)
+  expect adopt(keeper, site).status() == 200
+  expect keeper.post("/towers/{site}/storeys", "").status() == 200
+  expect keeper.post("/towers/{site}/lamps", "").status() == 200
+  expect set_pattern(keeper, site, pattern).status() == 200
+  keeper
+}
+
+test "a keeper lights a tower with a day's work, and nobody else can work on it" with scenarios {
+  with_server(() => {
+    ann = light_up("ann", "st_orrin", "-*-**")
+    expect refusal(ann.post("/towers/st_orrin/lamps", "")) == "409 not_enough_hours"
+    expect set_pattern(ann, "st_orrin", "***").status() == 400
+    expect refusal(set_pattern(sign_up("bo"), "st_orrin", "*-")) == "403 not_your_tower"
+    expect refusal(set_pattern(log_in("master"), "st_orrin", "*-")) == "403 not_your_tower"
+
+    tower = ann.get("/towers/st_orrin")
+    expect tower.text_at("pattern") == "**-*-" and tower.int_at("range") == 6
+    expect tower.int_at("hours_left") == 1 and tower.int_at("hours_for_next_lamp") == 3
+  })
+}
+
+test "sectors that aren't named are white" with scenarios {
+  with_server(() => {
+    ann = sign_up("ann")
+    expect adopt(ann, "far_ness").status() == 200
+    expect ann.put("/towers/far_ness/sectors", `{"sw":"blue"}`).status() == 400
+    expect ann.put("/towers/far_ness/sectors", `{"s":"green"}`).int_at("hours_left") == 4
+    tower = ann.put("/towers/far_ness/sectors", `{"sw":"red"}`)
+    expect tower.text_at("sectors.sw") == "red" and tower.text_at("sectors.s") == "white"
+  })
+}
+
+test "keepers are told when their patterns differ only in their starting point" with scenarios {
+  with_server(() => {
+    ann = light_up("ann", "gull_ness", "**--*-")
+    _ = light_up("bo", "far_ness", "-*-**-")
+    _ = light_up("cy", "st_orrin", "**-*--")
+    expect ann.get("/towers/gull_ness").json_at("same_pattern_as") == `["far_ness"]`
+  })
+}
+
+test "a change of keeper brings no more hours" with scenarios {
+  with_server(() => {
+    ann = light_up("ann", "gull_ness", "*-")
+    expect refusal(ann.delete("/towers/gull_ness/keeper")) == "409 worked_today"
+    expect log_in("master").delete("/towers/gull_ness/keeper").status() == 204
+    tower = adopt(sign_up("bo"), "gull_ness")
+    expect tower.int_at("hours_left") == 1 and tower.int_at("lamps") == 1
+  })
+}
+
+test "jobs that are sent at once can't overspend the day" with scenarios {
+  with_server(() => {
+    ann = sign_up("ann")
+    expect adopt(ann, "gull_ness").status() == 200
+    statuses = simulate(
+      only: [],
+      () => tasks.map_index(3, _ => ann.post("/towers/gull_ness/lamps", "").status()),
+    )
+    expect statuses.sorted() == [200, 200, 409]
+    expect ann.get("/towers/gull_ness").int_at("lamps") == 2
   })
 }

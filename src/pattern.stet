@@ -55,8 +55,14 @@ pub proof fn starting_point_never_matters(beats: [Bool], other: [Bool], start: I
   require 0 <= start < beats.size, other == beats[start..] + beats[..start]
   claim Pattern.of(other) == Pattern.of(beats)
 
-  prove every at in 0..beats.size { turned(other, at) == turned(beats, (start + at) % beats.size) }
-  prove every at in 0..beats.size { turned(beats, at) == turned(other, (at + beats.size - start) % beats.size) }
+  prove every at in 0..beats.size {
+    turned(other, at) == turned(beats, (start + at) % beats.size)
+  }
+
+  prove every at in 0..beats.size {
+    turned(beats, at) == turned(other, (at + beats.size - start) % beats.size)
+  }
+
   prove brightest_start(other) == brightest_start(beats)
 }
 
@@ -72,6 +78,7 @@ fn brightest_start(beats: [Bool]) -> Beats {
   for start in 1..beats.size {
     invariant 0 <= best_start < start and best == turned(beats, best_start)
     invariant every earlier in 0..start { turned(beats, earlier) <= best }
+
     candidate = started_at(beats, start)
     if candidate > best {
       best = candidate

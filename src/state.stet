@@ -1,12 +1,19 @@
 // The stored data, and the rules that every change to it has to pass.
 import server/saved_state { Tx }
 import server/store
+import ./restoration { Hours, hours_between, hours_per_day, Works }
 import ./sites { Site }
 
 pub const harbor_master_role = 1
 
 pub data Keeper { id: Text, name: Text }
-pub data Tower { keeper: Keeper? = none }
+
+// The day's hours belong to the tower, so a change of keeper doesn't bring more of them.
+pub data Tower {
+  keeper: Keeper? = none,
+  works: Works = Works {},
+  hours_left: Hours = hours_per_day,
+}
 
 pub fn Tower.is_kept_by(self, member_id: Str) -> Bool {
   @keeper is some(keeper) and keeper.id == member_id
@@ -62,5 +69,17 @@ pub State is saved_state.Stored {
     })
 
     tx.guard_rule("nobody takes a tower from its keeper", fair_handover)
+
+    only_keeper = all_tower_changes(before, after, (was, now) => {
+      was.is_kept_by(tx.user_id) or (now.works == was.works and now.hours_left >= was.hours_left)
+    })
+
+    tx.guard_rule("only its keeper works on a tower", only_keeper)
+
+    paid_for = all_tower_changes(before, after, (was, now) => {
+      now.hours_left == was.hours_left - hours_between(was.works, now.works)
+    })
+
+    tx.guard_rule("all work comes out of the day's hours", paid_for)
   }
 }

@@ -27,3 +27,22 @@ test "the harbor master can free a tower, but not hand it to someone" {
   expect is_allowed("master", state => state.towers.put("gull_ness", Tower {}))
   expect not is_allowed("master", state => state.towers.put("gull_ness", kept_by("bo")))
 }
+
+fn with_lamp(id: Str, hours_left: Hours) -> Tower {
+  Tower { ..kept_by(id), works: Works { lamps: 1 }, hours_left }
+}
+
+test "only its keeper works on a tower" {
+  expect is_allowed("ann", state => state.towers.put("gull_ness", with_lamp("ann", 4)))
+  expect not is_allowed(
+    each("bo", "master"),
+    state => state.towers.put("gull_ness", with_lamp("ann", 4)),
+  )
+}
+
+test "all work comes out of the day's hours" {
+  expect not is_allowed(
+    "ann",
+    state => state.towers.put("gull_ness", with_lamp("ann", each(3, 5, 6))),
+  )
+}

@@ -1,35 +1,85 @@
 // The routes for towers and their keepers.
+import error
 import json { Json }
 import server/http { Request, Response, SignedIn }
 import server/verbs { Verbs }
 import ./access
+import ./light { Sectors }
+import ./pattern { Pattern }
+import ./point { Point }
+import ./restoration { hours_to_raise, Job }
 import ./sites { Site }
-import ./state { database, Keeper, Tower }
+import ./state { database, Keeper, State, Tower }
 
 pub fn add_routes(edit router: http.Router<Text>) {
   router.read("GET /towers", list)
   router.read("GET /towers/:site", show)
   router.write("POST /towers/:site/keeper", adopt)
   router.write("DELETE /towers/:site/keeper", release)
+  router.write("POST /towers/:site/storeys", add_storey)
+  router.write("POST /towers/:site/lamps", add_lamp)
+  router.write("PUT /towers/:site/pattern", set_pattern)
+  router.write("PUT /towers/:site/sectors", set_sectors)
 }
 
-data TowerReply { site: Site, title: Text, keeper: Text? }
+data TowerReply {
+  site: Site,
+  title: Text,
+  place: Point,
+  keeper: Text?,
+  hours_left: Int,
+  storeys: Int,
+  horizon: Int,
+  hours_for_next_storey: Int?,
+  lamps: Int,
+  lamp_reach: Int,
+  hours_for_next_lamp: Int?,
+  pattern: Pattern?,
+  same_pattern_as: List<Site>,
+  sectors: Sectors,
+  range: Int?,  // none while the tower is dark
+  colored_range: Int?,
+}
+
 TowerReply is Json { writes_null = true }
 
-fn tower_reply(site: Site, tower: Tower) -> TowerReply {
-  TowerReply { site, title: site.title, keeper: tower.keeper?.name }
+fn tower_reply(state: State, site: Site) -> TowerReply {
+  Tower { keeper, works, hours_left } = state.tower(site)
+  light = works.light(site)
+  TowerReply {
+    site,
+    title: site.title,
+    place: site.place(),
+    keeper: keeper?.name,
+    hours_left,
+    storeys: works.storeys,
+    horizon: works.horizon(site),
+    hours_for_next_storey: hours_to_raise(works.storeys),
+    lamps: works.lamps,
+    lamp_reach: works.lamp_reach(),
+    hours_for_next_lamp: hours_to_raise(works.lamps),
+    pattern: works.pattern,
+    same_pattern_as: Site.all.filter(other => {
+      other != site
+        and works.pattern is not none
+        and state.tower(other).works.pattern == works.pattern
+    }),
+    sectors: works.sectors,
+    range: light?.range,
+    colored_range: light?.colored_range,
+  }
 }
 
 data TowersReply is Json { towers: List<TowerReply> }
 
 fn list(_: SignedIn<Text>, request: Request) -> TowersReply {
   database.read(request, state => {
-    TowersReply { towers: Site.all.map(site => tower_reply(site, state.tower(site))) }
+    TowersReply { towers: Site.all.map(site => tower_reply(state, site)) }
   })
 }
 
 fn show(_: SignedIn<Text>, request: Request, site: Site) -> TowerReply {
-  database.read(request, state => tower_reply(site, state.tower(site)))
+  database.read(request, state => tower_reply(state, site))
 }
 
 fn adopt(caller: SignedIn<Text>, request: Request, site: Site) -> Response {
@@ -38,7 +88,7 @@ fn adopt(caller: SignedIn<Text>, request: Request, site: Site) -> Response {
     member = tx.members.get(tx.user_id) else panic("a signed-in caller is a member")
     tower.keeper = Keeper { id: tx.user_id, name: member.name }
     state.towers.put(site.name, tower)
-    http.json_of(200, tower_reply(site, tower))
+    http.json_of(200, tower_reply(state, site))
   })
 }
 
@@ -47,5 +97,41 @@ fn release(caller: SignedIn<Text>, request: Request, site: Site) -> Response {
     tower = access.tower_to_release(state, tx, site)
     state.towers.put(site.name, Tower { ..tower, keeper: none })
     http.empty(204)
+  })
+}
+
+fn add_storey(caller: SignedIn<Text>, request: Request, site: Site) -> Response {
+  work(caller, request, site, :add_storey)
+}
+
+fn add_lamp(caller: SignedIn<Text>, request: Request, site: Site) -> Response {
+  work(caller, request, site, :add_lamp)
+}
+
+data NewPattern is Json { pattern: Pattern }
+
+fn set_pattern(caller: SignedIn<Text>, request: Request, site: Site, new: NewPattern) -> Response {
+  work(caller, request, site, :set_pattern(new.pattern))
+}
+
+fn set_sectors(caller: SignedIn<Text>, request: Request, site: Site, sectors: Sectors) -> Response {
+  work(caller, request, site, :set_sectors(sectors))
+}
+
+fn work(caller: SignedIn<Text>, request: Request, site: Site, job: Job) -> Response {
+  database.write(request, caller, (state, tx) => {
+    var tower = access.own_tower(state, tx, site)
+    tower.works.carry_out(job, edit tower.hours_left) catch refusal {
+      fail match refusal {
+        :at_the_limit => error.conflict("The tower has no room for another.", code: "at_the_limit")
+        :not_enough_hours(needed, left) => error.conflict(
+          "Hours needed: {needed}. Hours left today: {left}.",
+          code: "not_enough_hours",
+        )
+      }
+    }
+
+    state.towers.put(site.name, tower)
+    http.json_of(200, tower_reply(state, site))
   })
 }

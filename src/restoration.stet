@@ -1,0 +1,94 @@
+// The work of restoring a tower: what each job costs, and what light comes of it.
+
+import ./light { Light, Sectors }
+import ./pattern { Pattern }
+import ./sites { Site }
+
+pub const hours_per_day = 6
+pub const max_level = 5
+const pattern_hours = 1
+const sectors_hours = 2
+
+pub type Hours = Int where 0 <= it <= hours_per_day
+pub type Level = Int where 0 <= it <= max_level
+
+// What has been built. A ruin has the defaults.
+pub data Works {
+  storeys: Level = 0,
+  lamps: Level = 0,
+  pattern: Pattern? = none,
+  sectors: Sectors = Sectors {},
+}
+
+pub type Job = add_storey | add_lamp | set_pattern(Pattern) | set_sectors(Sectors)
+pub type Refusal = at_the_limit | not_enough_hours(needed: Int, left: Int)
+
+// The hours that one more storey or lamp takes, or none if there's no room for it.
+pub fn hours_to_raise(level: Level) -> Int? {
+  if level < max_level { level + 2 } else { none }
+}
+
+// Setting what's already set takes no time.
+fn Works.hours_for(self, job: Job) -> Int? {
+  match job {
+    :add_storey => hours_to_raise(@storeys)
+    :add_lamp => hours_to_raise(@lamps)
+    :set_pattern(pattern) => if @pattern == some(pattern) { 0 } else { pattern_hours }
+    :set_sectors(sectors) => if @sectors == sectors { 0 } else { sectors_hours }
+  }
+}
+
+pub fn Works.carry_out(edit self, job: Job, edit hours_left: Hours) {
+  claim if fails { self == old self and hours_left == old hours_left }
+  claim hours_left == old hours_left - hours_between(old self, self)
+
+  needed = @hours_for(job) else fail Refusal.at_the_limit
+  if needed > hours_left { fail Refusal.not_enough_hours(needed, hours_left) }
+  hours_left -= needed
+  match job {
+    :add_storey => @storeys += 1
+    :add_lamp => @lamps += 1
+    :set_pattern(pattern) => @pattern = pattern
+    :set_sectors(sectors) => @sectors = sectors
+  }
+}
+
+// The work that it takes to turn one tower into another. The store's rules judge each change by
+// this, so it looks at what was built, and not at which job was asked for.
+pub fn hours_between(before: Works, after: Works) -> Int {
+  hours_to_build(after.storeys)
+    - hours_to_build(before.storeys)
+    + hours_to_build(after.lamps)
+    - hours_to_build(before.lamps)
+    + (if after.pattern == before.pattern { 0 } else { 1 })
+    + (if after.sectors == before.sectors { 0 } else { 2 })
+}
+
+table hours_to_build(level: Level) -> Int {
+  0    => 0
+  1    => 2
+  2    => 5
+  3    => 9
+  4    => 14
+  else => 20
+}
+
+// How far the tower can be seen before the curve of the sea hides it.
+pub fn Works.horizon(self, site: Site) -> Int { 3 + site.cliff + 2 * @storeys }
+
+// How far the lamps shine through clear glass.
+pub fn Works.lamp_reach(self) -> Int {
+  if @lamps == 0 { 0 } else { 3 + 3 * @lamps }
+}
+
+// A tower is lit once it has a lamp and a pattern.
+pub fn Works.light(self, site: Site) -> Light? {
+  if @lamps == 0 { return none }
+  Light {
+    site,
+    pattern: try @pattern,
+    range: min(@horizon(site), @lamp_reach()),
+    colored_range: min(@horizon(site), @lamp_reach() * 2 / 3),
+    sectors: @sectors,
+  }
+}

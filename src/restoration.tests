@@ -1,0 +1,31 @@
+fn pattern(text: Str) -> Pattern { Pattern.read(text) else panic("not a pattern") }
+
+test "a job is refused when the day's hours or the room run out" {
+  var works = Works { storeys: 4, lamps: 5 }, hours: Hours = 6
+  expect works.carry_out(:add_lamp, edit hours) fails :at_the_limit
+  works.carry_out(:add_storey, edit hours)
+  expect works.storeys == 5 and hours == 0
+  expect works.carry_out(:set_pattern(pattern("*-")), edit hours) fails :not_enough_hours(1, 0)
+}
+
+test "the same pattern from another starting point takes no work" {
+  var works = Works { pattern: pattern("**-*-") }, hours: Hours = 0
+  works.carry_out(:set_pattern(pattern("*-**-")), edit hours)
+}
+
+test "a tower is dark without both a lamp and a pattern" {
+  expect Works { storeys: 5, lamps: 5 }.light(:st_orrin) is none
+  expect Works { storeys: 5, pattern: pattern("*-") }.light(:st_orrin) is none
+}
+
+fn ranges(site: Site, storeys: Level, lamps: Level) -> (Int, Int)? {
+  light = try Works { storeys, lamps, pattern: pattern("*-") }.light(site)
+  (light.range, light.colored_range)
+}
+
+test "the range is the lesser of the horizon and the lamps' reach" {
+  expect ranges(:the_maiden, 0, 5) == (3, 3)
+  expect ranges(:the_maiden, 5, 1) == (6, 4)
+  expect ranges(:cape_sorrow, 3, 3) == (11, 8)
+  expect ranges(:cape_sorrow, 5, 5) == (15, 12)
+}
