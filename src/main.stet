@@ -10,12 +10,14 @@ import server/http
 import server/members
 import server/saved_state
 import ./accounts
+import ./charts
 import ./state { database, harbor_master_role }
 import ./towers
 
 fn add_routes(edit router: http.Router<Text>) {
   accounts.add_routes(edit router)
   towers.add_routes(edit router)
+  charts.add_routes(edit router)
   router.health("/healthz", () => true)
 }
 

@@ -143,3 +143,22 @@ test "jobs that are sent at once can't overspend the day" with scenarios {
     expect ann.get("/towers/gull_ness").int_at("lamps") == 2
   })
 }
+
+test "a chart shows the lights as they were when the harbor master issued it" with scenarios {
+  with_server(() => {
+    master = log_in("master")
+    expect refusal(master.post("/charts", "")) == "409 nothing_new"
+    ann = light_up("ann", "st_orrin", "*--")
+    expect ann.get("/charts").json_at("out_of_date") == `["st_orrin"]`
+    expect ann.post("/charts", "").status() == 403
+    expect master.post("/charts", "").int_at("edition") == 1
+    expect ann.get("/charts").json_at("out_of_date") == "[]"
+
+    expect set_pattern(ann, "st_orrin", "**-").status() == 200
+    expect ann.get("/charts").text_at("latest.lights.0.pattern") == "*--"
+    expect master.post("/charts", "").text_at("lights.0.pattern") == "**-"
+    expect ann.get("/charts/1").text_at("lights.0.pattern") == "*--"
+    expect ann.get("/charts/0").int_at("lights.size") == 0
+    expect ann.get("/charts/3").status() == 404
+  })
+}

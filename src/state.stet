@@ -1,6 +1,8 @@
 // The stored data, and the rules that every change to it has to pass.
 import server/saved_state { Tx }
 import server/store
+import ./chart { Chart }
+import ./light { Light }
 import ./restoration { Hours, hours_between, hours_per_day, Works }
 import ./sites { Site }
 
@@ -30,6 +32,8 @@ pub TowerIndexes is store.Indexes<Text, Tower> {
 pub type State {
   // By the site's name. A tower that nobody has ever adopted has no row.
   pub towers: store.Table<Text, Tower, store.InMemory, TowerIndexes> = store.Table(),
+  pub charts: store.Table<Int, Chart> = store.Table(),  // by edition, from 1
+  pub day: Int = 1,
 }
 
 pub State is store.Tables
@@ -38,9 +42,28 @@ pub const database = saved_state.Database<State>.new()
 
 pub fn State.tower(self, site: Site) -> Tower { @towers.get(site.name) else Tower {} }
 
+pub fn State.lights(self) -> List<Light> {
+  Site.all.filter_map(site => @tower(site).works.light(site))
+}
+
+// The chart that a ship took with it if it left port on the evening of `day`.
+pub fn State.chart_on(self, day: Int) -> Chart {
+  claim result.issued_on_day <= day or result.lights.is_empty()
+
+  for row in @charts.all().reversed() {
+    issued = row.value()
+    if issued.issued_on_day <= day { return issued }
+  }
+
+  chart.old_survey()
+}
+
+pub fn State.latest_chart(self) -> Chart { @chart_on(@day) }
+
 // Frees a removed member's tower. The library calls it as that member.
 pub fn State.remove_member(edit self, edit tx: Tx, _member_id: Str) {
-  State { towers: _ } = self  // A new table won't compile until it's listed here.
+  // A new table won't compile until it's listed here.
+  State { towers: _, charts: _, day: _ } = self
   for site in Site.all {
     tower = @tower(site)
     if tower.is_kept_by(tx.user_id) { @towers.put(site.name, Tower { ..tower, keeper: none }) }
@@ -58,7 +81,7 @@ pub State is saved_state.Stored {
   keeps_members = true
 
   fn rules(before: State, after: State, edit tx: Tx) {
-    State { towers: _ } = after  // A new table won't compile until it's listed here.
+    State { towers: _, charts, day } = after  // A new table won't compile until it's listed here.
 
     is_harbor_master = tx.role >= harbor_master_role
 
@@ -81,5 +104,14 @@ pub State is saved_state.Stored {
     })
 
     tx.guard_rule("all work comes out of the day's hours", paid_for)
+
+    tx.guard_rule("an issued chart never changes", charts.all_old_rows(before.charts, _ => false))
+
+    issued_today = charts.all_new_values(
+      before.charts,
+      issued => issued.issued_on_day,
+      issued_on => is_harbor_master and issued_on == day,
+    )
+    tx.guard_rule("only the harbor master issues a chart, and never backdates it", issued_today)
   }
 }
