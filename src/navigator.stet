@@ -1,0 +1,131 @@
+// A ship's navigator, who has a chart, a reckoning of where the ship is, and the lookout's word.
+//
+// Nothing here is told where the ship really is, which tower a glimpse came from, or what the
+// towers show tonight. Keep it so: that's why a ship steers only by what it saw and by its chart.
+
+import json { Json }
+import ./chart { Chart }
+import ./coast { home }
+import ./harbors { Harbor }
+import ./light { Color, Light }
+import ./pattern { Beats }
+import ./point { Compass, Point }
+import ./sites { Site }
+
+// Dead reckoning may be this many moves out when the ship comes in from the ocean.
+pub const landfall_doubt = 5
+
+// Every third watch, the tide may carry a ship that's under way one move off its course.
+pub fn is_tide_watch(watch: Int) -> Bool { watch % 3 == 0 }
+
+// A navigator won't believe that the reckoning is further out than this.
+const widest_search = 10
+
+// What the lookout catches through a gap in the fog. `offset` is the step from the light to the
+// ship.
+pub data Glimpse { offset: Point, color: Color, beats: Beats }
+
+// When several lights fit a glimpse, a careful navigator waits for another and a bold one guesses.
+pub type Temper = careful | bold
+pub Temper is Json
+
+pub type Reading =
+  | recognized(Site)    // Just one charted light fits.
+  | guessed(Site)       // Several fit, and this one agrees best with the reckoning.
+  | unsure(List<Site>)  // Several fit.
+  // It only fits a light that shouldn't be here, so the reckoning is in doubt.
+  | out_of_place(Site)
+  | not_on_chart
+
+// The light that the navigator took the ship's position from.
+pub fn Reading.taken_for(self) -> Site? {
+  match self {
+    :recognized(site) | :guessed(site) => site
+    :unsure(_) | :out_of_place(_) | :not_on_chart => none
+  }
+}
+
+pub type Navigator {
+  pub readonly chart: Chart,
+  pub readonly bound_for: Harbor,
+  pub readonly temper: Temper,
+  pub readonly reckoning: Point,
+  pub readonly doubt: Int,  // how many moves the ship may be from the reckoning
+}
+
+pub fn Navigator.new(
+  take chart: Chart,
+  bound_for: Harbor,
+  temper: Temper,
+  reckoning: Point,
+) -> Navigator {
+  Navigator { chart, bound_for, temper, reckoning, doubt: landfall_doubt }
+}
+
+// Where the ship is, if the glimpse was of this light.
+fn Glimpse.position_if(self, site: Site) -> Point { site.place().plus(@offset) }
+
+fn Glimpse.fits(self, charted: Light) -> Bool {
+  charted.color_at(@offset, 100) == some(@color)
+    and charted.pattern.could_show(@beats)
+    and home.ground(@position_if(charted.site)) is :sea
+}
+
+// How far out the reckoning is, if the glimpse was of this light.
+fn Navigator.error_if(self, glimpse: Glimpse, site: Site) -> Int {
+  glimpse.position_if(site).moves_to(@reckoning)
+}
+
+fn Navigator.interpret(self, glimpse: Glimpse) -> Reading {
+  fitting = @chart.lights.filter(charted => glimpse.fits(charted)).map(charted => charted.site)
+  likeliest = fitting.min_by(site => @error_if(glimpse, site)) else return :not_on_chart
+  error = @error_if(glimpse, likeliest)
+  if error > @doubt {
+    return if error <= widest_search { :out_of_place(likeliest) } else { :not_on_chart }
+  }
+
+  possible = fitting.filter(site => @error_if(glimpse, site) <= @doubt)
+  if possible.size == 1 { return :recognized(likeliest) }
+  match @temper {
+    :careful => :unsure(possible)
+    :bold => :guessed(likeliest)
+  }
+}
+
+// Matches a glimpse against the chart, and corrects the reckoning by it.
+pub fn Navigator.observe(edit self, glimpse: Glimpse) -> Reading uses nothing {
+  reading = @interpret(glimpse)
+  if reading.taken_for() is some(site) {
+    @reckoning = glimpse.position_if(site)
+    @doubt = 0
+  } else if reading is :out_of_place(site) {
+    @doubt = @error_if(glimpse, site)
+  }
+
+  reading
+}
+
+// Returns this watch's heading, or none to lie at anchor. The ship only moves if it would be clear
+// of the rocks wherever within the doubt it really is.
+pub fn Navigator.steer(edit self, watch: Int) -> Compass? uses nothing {
+  doubt = @doubt + if is_tide_watch(watch) { 1 } else { 0 }
+  heading = try @best_heading(doubt)
+  @reckoning = @reckoning.plus(heading.step())
+  @doubt = doubt
+  heading
+}
+
+fn Navigator.best_heading(self, doubt: Int) -> Compass? {
+  // Off the edge of the map, any heading that leads back onto it will do.
+  var least_effort = @bound_for.effort_from(@reckoning) else Int.max_value(), best: Compass? = none
+  for heading in Compass.all {
+    next = @reckoning.plus(heading.step())
+    effort = @bound_for.effort_from(next) else continue
+    if effort < least_effort and home.has_sea_room(next, doubt) {
+      least_effort = effort
+      best = heading
+    }
+  }
+
+  best
+}
