@@ -15,11 +15,12 @@ import ./sites { Site }
 // Dead reckoning may be this many moves out when the ship comes in from the ocean.
 pub const landfall_doubt = 5
 
-// Every third watch, the tide may carry a ship that's under way one move off its course.
-pub fn is_tide_watch(watch: Int) -> Bool { watch % 3 == 0 }
+// Every second watch, the tide may carry a ship that's under way one move off its course.
+pub fn is_tide_watch(watch: Int) -> Bool { watch % 2 == 0 }
 
-// A navigator won't believe that the reckoning is further out than this.
-const widest_search = 10
+// A navigator trusts a light more than the reckoning, and will believe that it's this far out. So
+// lights that are this near each other need patterns or colors that tell them apart.
+const search_moves = 10
 
 // What the lookout catches through a gap in the fog. `offset` is the step from the light to the
 // ship.
@@ -34,14 +35,13 @@ pub type Reading =
   | guessed(Site)       // Several fit, and this one agrees best with the reckoning.
   | unsure(List<Site>)  // Several fit.
   // It only fits a light that shouldn't be here, so the reckoning is in doubt.
-  | out_of_place(Site)
   | not_on_chart
 
 // The light that the navigator took the ship's position from.
 pub fn Reading.taken_for(self) -> Site? {
   match self {
     :recognized(site) | :guessed(site) => site
-    :unsure(_) | :out_of_place(_) | :not_on_chart => none
+    :unsure(_) | :not_on_chart => none
   }
 }
 
@@ -77,14 +77,10 @@ fn Navigator.error_if(self, glimpse: Glimpse, site: Site) -> Int {
 }
 
 fn Navigator.interpret(self, glimpse: Glimpse) -> Reading {
-  fitting = @chart.lights.filter(charted => glimpse.fits(charted)).map(charted => charted.site)
-  likeliest = fitting.min_by(site => @error_if(glimpse, site)) else return :not_on_chart
-  error = @error_if(glimpse, likeliest)
-  if error > @doubt {
-    return if error <= widest_search { :out_of_place(likeliest) } else { :not_on_chart }
-  }
-
-  possible = fitting.filter(site => @error_if(glimpse, site) <= @doubt)
+  possible = @chart.lights
+    .filter(charted => glimpse.fits(charted) and @error_if(glimpse, charted.site) <= search_moves)
+    .map(charted => charted.site)
+  likeliest = possible.min_by(site => @error_if(glimpse, site)) else return :not_on_chart
   if possible.size == 1 { return :recognized(likeliest) }
   match @temper {
     :careful => :unsure(possible)
@@ -98,8 +94,6 @@ pub fn Navigator.observe(edit self, glimpse: Glimpse) -> Reading uses nothing {
   if reading.taken_for() is some(site) {
     @reckoning = glimpse.position_if(site)
     @doubt = 0
-  } else if reading is :out_of_place(site) {
-    @doubt = @error_if(glimpse, site)
   }
 
   reading

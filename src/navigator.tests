@@ -62,17 +62,16 @@ test "a glimpse that fits nothing on the chart is ignored" {
   expect navigator.reckoning == Point { x: 33, y: 22 } and navigator.doubt == 5
 }
 
-test "a wrong guess is doubted at the next glimpse, and put right at the one after" {
+test "a wrong guess is put right by a better glimpse" {
   var navigator = off_st_orrin(:bold, neighbors)
   expect navigator.observe(due_north(7, "*--*")) == :guessed(:st_orrin)
-  expect navigator.observe(due_north(7, "**--")) == :out_of_place(:cape_sorrow)
   expect navigator.observe(due_north(7, "**--")) == :recognized(:cape_sorrow)
 }
 
 test "a ship in doubt anchors offshore, and goes on once it has a fix" {
   var navigator = off_st_orrin(:careful, neighbors)
-  for watch in 1..=10 { _ = navigator.steer(watch) }
-  expect navigator.steer(11) is none and navigator.reckoning.y >= 22
+  for watch in 1..=30 { _ = navigator.steer(watch) }
+  expect navigator.steer(31) is none and navigator.steer(32) is none and navigator.reckoning.y >= 22
   expect navigator.observe(due_north(7, "-*--*")) == :recognized(:st_orrin)
-  expect navigator.steer(12) is not none
+  expect navigator.steer(33) is not none
 }

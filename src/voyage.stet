@@ -1,0 +1,98 @@
+// One ship's night: the sea moves it, the lookout reports, and the navigator steers.
+
+import json { Json }
+import random { Rng }
+import ./chart { Chart }
+import ./coast { home }
+import ./harbors { Harbor }
+import ./light { Light }
+import ./navigator { Glimpse, is_tide_watch, landfall_doubt, Navigator, Reading, Temper }
+import ./point { Compass, Point }
+import ./sites { Site }
+import ./weather { pick, Weather }
+
+const watches_till_dawn = 36
+const pilot_reach = 1    // A pilot boards a ship that's this many moves from its harbor.
+const landfall_row = 23  // where ships reckon that they are at dusk
+
+// A ship carries the chart that was current when it left port, `days_at_sea` ago.
+pub table Vessel | days_at_sea: Int {
+  smack          | 0
+  coaster        | 1
+  barque         | 3
+}
+
+pub Vessel is Json
+
+// A ship at dusk. It's really at `start`, and its navigator believes that it's at `reckoning`.
+pub data Ship {
+  name: Text,
+  vessel: Vessel,
+  temper: Temper,
+  bound_for: Harbor,
+  start: Point,
+  reckoning: Point,
+} where start.moves_to(reckoning) <= landfall_doubt
+
+pub fn Ship.draw(name: Str, bound_for: Harbor, edit rng: Rng) -> Ship {
+  reckoning = Point { x: bound_for.x + rng.between(-5, 5), y: landfall_row }
+  error = Point { x: rng.between(-landfall_doubt, landfall_doubt), y: rng.between(-2, 2) }
+  Ship {
+    name,
+    vessel: pick(edit rng, Vessel.all),
+    temper: pick(edit rng, Temper.all),
+    bound_for,
+    start: reckoning.plus(error),
+    reckoning,
+  }
+}
+
+// `light` is the tower that was really seen, which the navigator is never told.
+pub data Sighting { light: Site, glimpse: Glimpse, reading: Reading }
+
+// The other light that this one was taken for, if it was mistaken.
+pub fn Sighting.mistaken_for(self) -> Site? {
+  site = try @reading.taken_for()
+  if site == @light { none } else { site }
+}
+
+// A line of the logbook. `reckoning` is after the sighting, and both places are before the move.
+pub data Watch { position: Point, sighting: Sighting?, reckoning: Point, heading: Compass? }
+
+pub fn Watch.has_mistake(self) -> Bool {
+  @sighting is some(sighting) and sighting.mistaken_for() is not none
+}
+
+pub type Outcome = arrived | waited_offshore | ran_aground
+pub Outcome is Json
+
+pub data Voyage { ship: Ship, chart_edition: Int, log: List<Watch>, end: Point, outcome: Outcome }
+
+pub fn sail(ship: Ship, chart: Chart, lights: [Light], weather: Weather, edit rng: Rng) -> Voyage {
+  var navigator = Navigator(chart, ship.bound_for, ship.temper, ship.reckoning)
+  var position = ship.start, log = List<Watch>(), outcome = Outcome.waited_offshore
+  for watch in 1..watches_till_dawn + 1 {
+    var sighting: Sighting? = none
+    if weather.fog.look_out(lights, position, edit rng) is some((light, glimpse)) {
+      sighting = Sighting { light, glimpse, reading: navigator.observe(glimpse) }
+    }
+
+    reckoning = navigator.reckoning
+    heading = navigator.steer(watch)
+    log.push(Watch { position, sighting, reckoning, heading })
+
+    position = position.plus((heading else continue).step())
+    if is_tide_watch(watch) { position = position.plus(weather.tide.step()) }
+    if home.ground(position) is not :sea {
+      outcome = :ran_aground
+      break
+    }
+
+    if position.moves_to(ship.bound_for.place()) <= pilot_reach {
+      outcome = :arrived
+      break
+    }
+  }
+
+  Voyage { ship, chart_edition: chart.edition, log, end: position, outcome }
+}
