@@ -27,7 +27,9 @@ fn ground_of(mark: u8) -> Ground {
 pub fn Coast.width(self) -> Size { @rows[0].size }
 pub fn Coast.height(self) -> Size { @rows.size }
 
-pub fn Coast.is_mapped(self, at: Point) -> Bool { 0 <= at.y < @rows.size and 0 <= at.x < @rows[at.y].size }
+pub fn Coast.is_mapped(self, at: Point) -> Bool {
+  0 <= at.y < @rows.size and 0 <= at.x < @rows[at.y].size
+}
 
 // Past the map's edges there's open sea.
 pub fn Coast.ground(self, at: Point) -> Ground {

@@ -4,11 +4,11 @@ import json { Json }
 import ./coast { Coast, home }
 import ./point { Compass, Point }
 
-pub table Harbor | title: Str | x: Int | y: Int {
-  saltby         | "Saltby"   | 11     | 7
-  orrinmouth     | "Orrinmouth" | 29   | 5
-  sorrow_cove | "Sorrow Cove" | 40 | 11
-  tarn           | "Tarn"     | 50     | 6
+pub table Harbor | title: Str    | x: Int | y: Int {
+  saltby         | "Saltby"      | 11     | 7
+  orrinmouth     | "Orrinmouth"  | 29     | 5
+  sorrow_cove    | "Sorrow Cove" | 40     | 11
+  tarn           | "Tarn"        | 50     | 6
 }
 
 pub Harbor is Json

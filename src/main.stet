@@ -11,6 +11,7 @@ import server/members
 import server/saved_state
 import ./accounts
 import ./charts
+import ./nights
 import ./state { database, harbor_master_role }
 import ./towers
 
@@ -18,6 +19,7 @@ fn add_routes(edit router: http.Router<Text>) {
   accounts.add_routes(edit router)
   towers.add_routes(edit router)
   charts.add_routes(edit router)
+  nights.add_routes(edit router)
   router.health("/healthz", () => true)
 }
 

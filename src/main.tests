@@ -162,3 +162,37 @@ test "a chart shows the lights as they were when the harbor master issued it" wi
     expect ann.get("/charts/3").status() == 404
   })
 }
+
+test "night falls at midnight or when the harbor master calls it, and brings a new day's hours"
+    with scenarios {
+  with_server(() => {
+    ann = light_up("ann", "st_orrin", "*--")
+    expect ann.post("/nights", "").status() == 403
+    expect log_in("master").post("/nights", "").int_at("waited_offshore") == 12
+    expect ann.post("/towers/st_orrin/lamps", "").int_at("hours_left") == 3
+
+    wait(14h)  // A scene begins at 09:00.
+    expect ann.get("/nights").int_at("nights.size") == 1
+    wait(2h)
+    expect ann.get("/towers/st_orrin").int_at("hours_left") == 6
+    newest = ann.get("/nights?limit=1")
+    expect newest.int_at("nights.0.night") == 2
+    expect ann.get("/nights?from={newest.text_at("next")}").int_at("nights.0.night") == 1
+  })
+}
+
+test "whatever fails, a retried job is done once and a retried night falls once" with scenarios {
+  with_server(() => {
+    (ann, master) = (sign_up("ann"), log_in("master"))
+    expect adopt(ann, "gull_ness").status() == 200
+    calls = [
+      (ann.with_header("idempotency-key", "lamp"), "/towers/gull_ness/lamps"),
+      (master.with_header("idempotency-key", "night"), "/nights"),
+    ]
+
+    _ = simulate(() => tasks.map(calls, ((client, path)) => client.post(path, "")))
+    expect calls.map(((client, path)) => client.post(path, "").status()) == [200, 201]
+    expect ann.get("/towers/gull_ness").int_at("lamps") == 1
+    expect ann.get("/nights").int_at("nights.size") == 1
+  })
+}

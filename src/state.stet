@@ -3,6 +3,7 @@ import server/saved_state { Tx }
 import server/store
 import ./chart { Chart }
 import ./light { Light }
+import ./night { Night, simulate_night }
 import ./restoration { Hours, hours_between, hours_per_day, Works }
 import ./sites { Site }
 
@@ -33,6 +34,7 @@ pub type State {
   // By the site's name. A tower that nobody has ever adopted has no row.
   pub towers: store.Table<Text, Tower, store.InMemory, TowerIndexes> = store.Table(),
   pub charts: store.Table<Int, Chart> = store.Table(),  // by edition, from 1
+  pub nights: store.Table<Int, Night> = store.Table(),  // by the day that each one ended
   pub day: Int = 1,
 }
 
@@ -60,10 +62,23 @@ pub fn State.chart_on(self, day: Int) -> Chart {
 
 pub fn State.latest_chart(self) -> Chart { @chart_on(@day) }
 
+// Sails tonight's ships, and begins the next day with its hours of work.
+pub fn State.pass_night(edit self, seed: Int) -> Night {
+  perfect_nights = @nights.get(@day - 1)?.perfect_nights_in_a_row else 0
+  tonight = simulate_night(seed, @lights(), perfect_nights, days_ago => @chart_on(@day - days_ago))
+  @nights.insert(@day, tonight)
+  @day += 1
+  for name in @towers.all().keys() {
+    _ = @towers.update(name, tower => { tower.hours_left = hours_per_day })
+  }
+
+  tonight
+}
+
 // Frees a removed member's tower. The library calls it as that member.
 pub fn State.remove_member(edit self, edit tx: Tx, _member_id: Str) {
   // A new table won't compile until it's listed here.
-  State { towers: _, charts: _, day: _ } = self
+  State { towers: _, charts: _, nights: _, day: _ } = self
   for site in Site.all {
     tower = @tower(site)
     if tower.is_kept_by(tx.user_id) { @towers.put(site.name, Tower { ..tower, keeper: none }) }
@@ -79,9 +94,11 @@ fn all_tower_changes(before: State, after: State, holds: fn(Tower, Tower) -> Boo
 
 pub State is saved_state.Stored {
   keeps_members = true
+  keeps_jobs = true
 
   fn rules(before: State, after: State, edit tx: Tx) {
-    State { towers: _, charts, day } = after  // A new table won't compile until it's listed here.
+    // A new table won't compile until it's listed here.
+    State { towers: _, charts, nights, day } = after
 
     is_harbor_master = tx.role >= harbor_master_role
 
@@ -100,6 +117,7 @@ pub State is saved_state.Stored {
     tx.guard_rule("only its keeper works on a tower", only_keeper)
 
     paid_for = all_tower_changes(before, after, (was, now) => {
+      if day != before.day { return now.works == was.works }
       now.hours_left == was.hours_left - hours_between(was.works, now.works)
     })
 
@@ -113,5 +131,11 @@ pub State is saved_state.Stored {
       issued_on => is_harbor_master and issued_on == day,
     )
     tx.guard_rule("only the harbor master issues a chart, and never backdates it", issued_today)
+
+    tx.guard_rule("a reported night never changes", nights.all_old_rows(before.nights, _ => false))
+
+    is_next_day =
+      day == before.day + 1 and nights.has(before.day) and not before.nights.has(before.day)
+    tx.guard_rule("a new day only comes after a night", day == before.day or is_next_day)
   }
 }

@@ -1,6 +1,8 @@
 // These tests break each rule in `State.rules` on purpose. The routes never do, so nothing else
 // would notice if a rule were weakened or removed.
 
+import ./pattern
+
 fn kept_by(id: Str) -> Tower { Tower { keeper: Keeper { id, name: id } } }
 
 fn blank_chart(edition: Int, issued_on_day: Int) -> Chart {
@@ -67,4 +69,54 @@ test "a ship takes the last chart that was issued by the day it sailed" {
   var state = State {}
   for at, day in [2, 2, 5] { state.charts.put(at + 1, blank_chart(at + 1, day)) }
   expect [-2, 1, 2, 4, 5, 9].map(day => state.chart_on(day).edition) == [0, 0, 2, 2, 3, 3]
+}
+
+test "a new day only comes after a night" {
+  expect is_allowed("", state => { _ = state.pass_night(1) })
+  expect not is_allowed("master", state => state.day = each(0, 2))
+}
+
+test "a reported night never changes" {
+  var before = State {}
+  var rewritten = before.pass_night(1)
+  rewritten.voyages[0].outcome = :arrived
+  var after = copy before, tx = saved_state.fake_tx("master", Moment.epoch(), harbor_master_role)
+  if each(true, false) { after.nights.put(1, rewritten) } else { after.nights.remove(1) }
+  saved_state.run_rules(before, after, edit tx)
+  expect tx.broken_rule is not none
+}
+
+test "a new chart reaches smacks at once, coasters a night later, and barques three nights later" {
+  var state = State {}
+  state.charts.put(1, blank_chart(1, 1))
+  for number in 1..=4 {
+    for voyage in state.pass_night(number).voyages {
+      first_night = match voyage.ship.vessel {
+        :smack => 1
+        :coaster => 2
+        :barque => 4
+      }
+
+      expect voyage.chart_edition == if number >= first_night { 1 } else { 0 }
+    }
+  }
+}
+
+test "perfect nights are counted until a ship fails to arrive" {
+  var state = State {}, in_a_row = 0, longest = 0
+  patterns = ["*-", "*--", "***-", "**--", "*----", "**-"]
+  for site in Site.all {
+    works = Works { storeys: 5, lamps: 5, pattern: pattern.Pattern.read(patterns[Int(site) % 6]) }
+    state.towers.put(site.name, Tower { works })
+  }
+
+  state.charts.put(1, Chart { edition: 1, issued_on_day: 1, lights: state.lights() })
+  for seed in 0..40 {
+    tonight = state.pass_night(seed)
+    in_a_row = if tonight.count(:arrived) == 12 { in_a_row + 1 } else { 0 }
+    longest = max(longest, in_a_row)
+    expect tonight.perfect_nights_in_a_row == in_a_row
+  }
+
+  expect 3 <= longest < 30
 }

@@ -18,7 +18,9 @@ pub table Fog | visibility: Percent | gap_chance: Percent | beats: Size {
 
 pub data Weather is Json { fog: Fog, tide: Compass }
 
-pub fn Weather.draw(edit rng: Rng) -> Weather { Weather { fog: pick(edit rng, Fog.all), tide: pick(edit rng, Compass.all) } }
+pub fn Weather.draw(edit rng: Rng) -> Weather {
+  Weather { fog: pick(edit rng, Fog.all), tide: pick(edit rng, Compass.all) }
+}
 
 pub fn pick<T: Copy>(edit rng: Rng, choices: [T]) -> T { choices[rng.below(choices.size)] }
 
