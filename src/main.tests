@@ -196,3 +196,24 @@ test "whatever fails, a retried job is done once and a retried night falls once"
     expect ann.get("/nights").int_at("nights.size") == 1
   })
 }
+
+test "a night's report and logbooks can be read, and are the same after later work and a crash"
+    with scenarios {
+  with_server(() => {
+    (ann, master) = (light_up("ann", "st_orrin", "*--"), log_in("master"))
+    expect ann.get("/nights/1").status() == 404
+    expect master.post("/nights", "").status() == 201
+    (night, logbook) = (ann.get("/nights/1"), ann.get("/nights/1/ships/12"))
+    expect night.int_at("ships.size") == 12 and night.text_at("lights.0.site") == "st_orrin"
+    expect logbook.json_at("ship") == night.json_at("ships.11")
+      and logbook.int_at("watches.size") == 36
+    for ship in [0, 13] { expect ann.get("/nights/1/ships/{ship}").status() == 404 }
+
+    expect set_pattern(ann, "st_orrin", "**-").status() == 200
+    expect master.post("/charts", "").status() == 201
+    kill()
+    start([])
+    expect ann.get("/nights/1").body == night.body
+      and ann.get("/nights/1/ships/12").body == logbook.body
+  })
+}

@@ -1,13 +1,16 @@
 // Nightfall, and the routes that report on nights.
+import error
 import json { Json }
 import server/http { Created, Reply, Request, Response, SignedIn, Staff }
 import server/jobs
 import server/verbs { Verbs }
-import ./report { Summary }
+import ./report { Logbook, NightReport, Summary }
 import ./state { database, State }
 
 pub fn add_routes(edit router: http.Router<Text>) {
   router.read("GET /nights", list)
+  router.read("GET /nights/:night", show)
+  router.read("GET /nights/:night/ships/:ship", show_logbook)
   router.write("POST /nights", call_night)
   router.background(() => jobs.every(database, "nightfall", 24h, (state, _) => {
     _ = fall(edit state)
@@ -35,5 +38,18 @@ fn list(_: SignedIn<Text>, request: Request, wanted: Wanted) -> NightsReply {
       .reversed()
       .page(wanted.from, wanted.limit, (number, night) => report.summary(number, night))
     NightsReply { nights: page.items, next: page.next }
+  })
+}
+
+fn show(_: SignedIn<Text>, request: Request, night: Int) -> NightReport {
+  database.read(request, state => report.night_report(night, error.found(state.nights.get(night))))
+}
+
+type ShipNumber = Int where it >= 1
+
+fn show_logbook(_: SignedIn<Text>, request: Request, night: Int, ship: ShipNumber) -> Logbook {
+  database.read(request, state => {
+    voyages = error.found(state.nights.get(night)).voyages
+    report.logbook(ship, error.found(voyages.get(ship - 1)))
   })
 }

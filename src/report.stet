@@ -1,7 +1,14 @@
 // What keepers read in the morning.
 
 import json { Json }
+import ./harbors { Harbor }
+import ./light { Color }
+import ./navigator { Temper }
 import ./night { Night }
+import ./pattern { write_beats }
+import ./point { Compass, Point }
+import ./sites { Site }
+import ./voyage { Outcome, Sighting, Vessel, Voyage }
 import ./weather { Weather }
 
 pub data Summary is Json {
@@ -21,5 +28,178 @@ pub fn summary(number: Int, night: Night) -> Summary {
     waited_offshore: night.count(:waited_offshore),
     ran_aground: night.count(:ran_aground),
     perfect_nights_in_a_row: night.perfect_nights_in_a_row,
+  }
+}
+
+pub data NightReport is Json {
+  summary: Summary,
+  ships: List<ShipReport>,
+  lights: List<LightReport>,
+}
+
+pub fn night_report(number: Int, night: Night) -> NightReport {
+  var ships = List<ShipReport>()
+  for at, voyage in night.voyages { ships.push(ship_report(at + 1, voyage)) }
+  sightings = night.voyages.flat_map(voyage => voyage.sightings())
+  NightReport {
+    summary: summary(number, night),
+    ships,
+    lights: night.lights.map(light => light_report(light.site, sightings)),
+  }
+}
+
+pub data Mistake is Json { saw: Site, took_it_for: Site }
+
+pub data ShipReport is Json {
+  ship: Int,
+  name: Text,
+  vessel: Vessel,
+  temper: Temper,
+  bound_for: Harbor,
+  chart_edition: Int,
+  outcome: Outcome,
+  ended_at: Point,
+  mistakes: List<Mistake>,
+  story: Text,
+}
+
+fn ship_report(number: Int, voyage: Voyage) -> ShipReport {
+  ShipReport {
+    ship: number,
+    name: voyage.ship.name,
+    vessel: voyage.ship.vessel,
+    temper: voyage.ship.temper,
+    bound_for: voyage.ship.bound_for,
+    chart_edition: voyage.chart_edition,
+    outcome: voyage.outcome,
+    ended_at: voyage.end,
+    mistakes: mistakes(voyage),
+    story: story(voyage),
+  }
+}
+
+fn mistakes(voyage: Voyage) -> List<Mistake> {
+  var found = List<Mistake>()
+  for sighting in voyage.sightings() {
+    found.push_unique(Mistake {
+      saw: sighting.light,
+      took_it_for: sighting.mistaken_for() else continue,
+    })
+  }
+
+  found
+}
+
+pub fn story(voyage: Voyage) -> Text {
+  harbor = voyage.ship.bound_for.title
+  ending: Text = match voyage.outcome {
+    :arrived => "arrived at {harbor}"
+    :waited_offshore => "waited off {harbor} until dawn"
+    :ran_aground => "ran aground on the way to {harbor}"
+  }
+
+  opening = "The {voyage.ship.vessel} {voyage.ship.name}"
+  errors = mistakes(voyage).map(mistake => "{mistake.saw.title} for {mistake.took_it_for.title}")
+  if not errors.is_empty() {
+    return "{opening} mistook {errors.join(" and ")}, and {ending}."
+  }
+
+  if voyage.outcome is :waited_offshore { return "{opening} {ending}. {reason_to_wait(voyage)}" }
+  "{opening} {ending}."
+}
+
+fn reason_to_wait(voyage: Voyage) -> Text {
+  last = voyage.sightings().last() else return "She saw no light all night."
+  match last.reading {
+    :recognized(site) | :guessed(site) =>
+      "She lost sight of {site.title}, and found no light to go on by."
+    :unsure(sites) => "She couldn't tell {sites.map(site => "{site.title}").join(" from ")}."
+    :not_on_chart => "She saw {last.light.title}, but nothing on her chart fitted it."
+  }
+}
+
+// What ships made of one light. The last four counts add up to the first.
+pub data LightReport is Json {
+  site: Site,
+  glimpsed: Int,
+  identified: Int,
+  mistaken: Int,
+  unsure: Int,
+  not_on_chart: Int,
+  confused_with: List<Site>,
+}
+
+fn light_report(site: Site, all_sightings: [Sighting]) -> LightReport {
+  sightings = all_sightings.filter(sighting => sighting.light == site)
+  LightReport {
+    site,
+    glimpsed: sightings.size,
+    identified: sightings.count(sighting => sighting.reading.taken_for() == some(site)),
+    mistaken: sightings.count(sighting => sighting.mistaken_for() is not none),
+    unsure: sightings.count(sighting => sighting.reading is :unsure(_)),
+    not_on_chart: sightings.count(sighting => sighting.reading is :not_on_chart),
+    confused_with: Site.all.filter(
+      other => other != site and sightings.any(sighting => considered(sighting).has(other))
+    ),
+  }
+}
+
+// The charted lights that the navigator settled on, or couldn't choose between.
+fn considered(sighting: Sighting) -> List<Site> {
+  match sighting.reading {
+    :recognized(site) | :guessed(site) => [site]
+    :unsure(sites) => sites
+    :not_on_chart => []
+  }
+}
+
+pub data Logbook is Json { ship: ShipReport, watches: List<WatchReport> }
+
+pub data WatchReport is Json {
+  watch: Int,
+  position: Point,
+  sighting: SightingReport?,
+  reckoning: Point,
+  heading: Compass?,
+}
+
+pub data SightingReport is Json {
+  light: Site,
+  bearing: Compass,  // from the ship to the light
+  color: Color,
+  fragment: Text,
+  verdict: Text,
+  considered: List<Site>,
+}
+
+pub fn logbook(number: Int, voyage: Voyage) -> Logbook {
+  var watches = List<WatchReport>()
+  for at, watch in voyage.log {
+    sighting = watch.sighting.map(it => sighting_report(it, watch.position))
+    watches.push(WatchReport {
+      watch: at + 1,
+      position: watch.position,
+      sighting,
+      reckoning: watch.reckoning,
+      heading: watch.heading,
+    })
+  }
+
+  Logbook { ship: ship_report(number, voyage), watches }
+}
+
+fn sighting_report(sighting: Sighting, position: Point) -> SightingReport {
+  SightingReport {
+    light: sighting.light,
+    bearing: sighting.light.place().minus(position).direction(),
+    color: sighting.glimpse.color,
+    fragment: write_beats(sighting.glimpse.beats),
+    verdict: match sighting.reading {
+      :recognized(_) => "recognized"
+      :guessed(_) => "guessed"
+      :unsure(_) => "unsure"
+      :not_on_chart => "not_on_chart"
+    },
+    considered: considered(sighting),
   }
 }

@@ -68,6 +68,8 @@ pub Outcome is Json
 
 pub data Voyage { ship: Ship, chart_edition: Int, log: List<Watch>, end: Point, outcome: Outcome }
 
+pub fn Voyage.sightings(self) -> List<Sighting> { @log.filter_map(watch => watch.sighting) }
+
 pub fn sail(ship: Ship, chart: Chart, lights: [Light], weather: Weather, edit rng: Rng) -> Voyage {
   var navigator = Navigator(chart, ship.bound_for, ship.temper, ship.reckoning)
   var position = ship.start, log = List<Watch>(), outcome = Outcome.waited_offshore

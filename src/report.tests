@@ -1,0 +1,80 @@
+import ./navigator { Glimpse, Reading }
+import ./voyage { Ship, Watch }
+
+const offing = Point { x: 30, y: 22 }
+
+// A voyage on which St Orrin was glimpsed once for each reading.
+fn voyage_with(outcome: Outcome, readings: [Reading]) -> Voyage {
+  ship = Ship {
+    name: "Tern",
+    vessel: :smack,
+    temper: :bold,
+    bound_for: :orrinmouth,
+    start: offing,
+    reckoning: offing,
+  }
+
+  glimpse = Glimpse { offset: Point { x: 0, y: 6 }, color: :red, beats: [false, true, true] }
+  log = readings.map(reading => {
+    Watch {
+      position: offing,
+      sighting: Sighting { light: :st_orrin, glimpse, reading },
+      reckoning: offing,
+      heading: none,
+    }
+  })
+
+  Voyage { ship, chart_edition: 1, log, end: offing, outcome }
+}
+
+fn story_of(outcome: Outcome, readings: List<Reading>) -> Text {
+  story(voyage_with(outcome, readings))
+}
+
+test "a story says how the ship ended, and what went wrong" {
+  expect story_of(:arrived, [:guessed(:st_orrin)]) == "The smack Tern arrived at Orrinmouth."
+  expect story_of(:ran_aground, [:recognized(:cape_sorrow), :guessed(:cape_sorrow)])
+    == "The smack Tern mistook St Orrin for Cape Sorrow, and ran aground on the way to Orrinmouth."
+  expect story_of(:waited_offshore, [])
+    == "The smack Tern waited off Orrinmouth until dawn. She saw no light all night."
+  expect story_of(:waited_offshore, [:unsure([:st_orrin, :cape_sorrow])])
+    .ends_with("She couldn't tell St Orrin from Cape Sorrow.")
+  expect story_of(:waited_offshore, [:not_on_chart])
+    .ends_with("She saw St Orrin, but nothing on her chart fitted it.")
+  expect story_of(:waited_offshore, [:recognized(:st_orrin)])
+    .ends_with("She lost sight of St Orrin, and found no light to go on by.")
+}
+
+test "a light's report counts each glimpse of it once" {
+  readings: List<Reading> = [
+    :recognized(:st_orrin),
+    :guessed(:st_orrin),
+    :guessed(:cape_sorrow),
+    :not_on_chart,
+    :unsure([:widows_point, :st_orrin]),
+  ]
+
+  sightings = voyage_with(:arrived, readings).sightings()
+  expect light_report(:cape_sorrow, sightings).glimpsed == 0
+  expect light_report(:st_orrin, sightings) == LightReport {
+    site: :st_orrin,
+    glimpsed: 5,
+    identified: 2,
+    mistaken: 1,
+    unsure: 1,
+    not_on_chart: 1,
+    confused_with: [:widows_point, :cape_sorrow],
+  }
+}
+
+test "a logbook has what was seen beside what it was taken for" {
+  expect logbook(1, voyage_with(:arrived, [:guessed(:cape_sorrow)])).watches[0].sighting
+    == SightingReport {
+      light: :st_orrin,
+      bearing: :n,
+      color: :red,
+      fragment: "-**",
+      verdict: "guessed",
+      considered: [:cape_sorrow],
+    }
+}
