@@ -11,6 +11,7 @@ import server/members
 import server/saved_state
 import ./accounts
 import ./charts
+import ./maps
 import ./nights
 import ./state { database, harbor_master_role }
 import ./towers
@@ -20,6 +21,7 @@ fn add_routes(edit router: http.Router<Text>) {
   towers.add_routes(edit router)
   charts.add_routes(edit router)
   nights.add_routes(edit router)
+  maps.add_routes(edit router)
   router.health("/healthz", () => true)
 }
 

@@ -217,3 +217,18 @@ test "a night's report and logbooks can be read, and are the same after later wo
       and ann.get("/nights/1/ships/12").body == logbook.body
   })
 }
+
+test "anyone can see the coast, and a night's map has its lights and ships" with scenarios {
+  with_server(() => {
+    expect anonymous().get("/nights/1/map.svg").status() == 404
+    _ = light_up("ann", "st_orrin", "*--")
+    expect log_in("master").post("/nights", "").status() == 201
+
+    coast = anonymous().get("/coast")
+    expect coast.int_at("day") == 2 and coast.int_at("map.size") == 30
+    (today, night) = (anonymous().get("/coast/map.svg"), anonymous().get("/nights/1/map.svg"))
+    expect today.header("content-type").starts_with("image/svg+xml")
+    expect today.body.contains("●○○") and today.body.count("<polyline") == 0
+    expect night.body.contains("●○○") and night.body.count("<polyline") == 12
+  })
+}

@@ -1,0 +1,123 @@
+// Draws the coast as SVG, with the water that each light reaches and the tracks of ships.
+
+import markup
+import ./coast { Ground, home }
+import ./harbors { Harbor }
+import ./light { Color, Light }
+import ./point { Point }
+import ./report
+import ./sites { Site }
+import ./voyage { Outcome, Voyage }
+
+const scale = 20  // pixels in a mile
+const caption_height = 44
+
+pub fn draw(caption: Str, lights: [Light], voyages: [Voyage]) -> Html {
+  (width, height) = (home.width() * scale, home.height() * scale)
+  """
+    <svg xmlns="http://www.w3.org/2000/svg" viewBox="0 0 {width} {height + caption_height}" font-family="Georgia, serif">
+    <rect width="{width}" height="{height + caption_height}" fill="#081c3d"/>
+    {lights.flat_map(light => beams(light))}
+    <path d="{squares_of(:land)}" fill="#4c6b3c" stroke="#4c6b3c" stroke-width="3" stroke-linejoin="round"/>
+    {reefs()}
+    {voyages.map(voyage => track(voyage))}
+    {Harbor.all.map(harbor => harbor_mark(harbor))}
+    {Site.all.map(site => tower_mark(site, lights))}
+    <text x="16" y="{height + 28}" font-size="18" fill="#e8e2cf">{caption}</text>
+    </svg>
+    """
+}
+
+fn pixel(miles: Int) -> Int { miles * scale + scale / 2 }
+
+fn squares_where(is_wanted: fn(Point) -> Bool) -> List<Point> {
+  var found = List<Point>()
+  for y in 0..home.height() {
+    for x in 0..home.width() {
+      if is_wanted(Point { x, y }) { found.push(Point { x, y }) }
+    }
+  }
+
+  found
+}
+
+fn outline(squares: [Point]) -> Text {
+  squares.map(at => "M{at.x * scale} {at.y * scale}h{scale}v{scale}h-{scale}z").join("")
+}
+
+fn squares_of(ground: Ground) -> Text { outline(squares_where(at => home.ground(at) == ground)) }
+
+fn reefs() -> List<Html> {
+  var marks = List<Html>()
+  for at in squares_where(at => home.ground(at) is :reef) {
+    marks.push("""
+      <path d="M{pixel(at.x) - 8} {pixel(at.y) + 6}l5 -12l4 7l3 -5l4 10z" fill="#8b8f94"/>
+      """)
+  }
+
+  marks
+}
+
+// The water that the light reaches in clear air, by the same test that ships see it by.
+fn beams(light: Light) -> List<Html> {
+  var shapes = List<Html>()
+  for (color, fill, opacity) in [
+    (Color.white, "#ffe9a8", "0.1"),
+    (Color.red, "#ff4d4d", "0.3"),
+    (Color.green, "#3ddc84", "0.25"),
+  ] {
+    lit = squares_where(at => light.seen_from(home, at, 100) == some(color))
+    if lit.is_empty() { continue }
+    shapes.push("""
+      <path d="{outline(lit)}" fill="{fill}" opacity="{opacity}"/>
+      """)
+  }
+
+  shapes
+}
+
+fn tower_mark(site: Site, lights: [Light]) -> Html {
+  light = lights.first_where(it => it.site == site)
+  fill = if light is none { "#777d80" } else { "#ffe27a" }
+  flashes: Text = if light is some(lit) {
+    "{lit.pattern}".replace("*", "●").replace("-", "○")
+  } else {
+    ""
+  }
+
+  (x, y) = (pixel(site.x), pixel(site.y))
+  anchor = if site.x > home.width() - 4 { "end" } else { "middle" }
+  """
+    <g text-anchor="{anchor}" stroke="#081c3d" stroke-width="3" paint-order="stroke" stroke-linejoin="round">
+    <path d="M{x - 6} {y + 8}l3 -17h6l3 17z" fill="{fill}"/>
+    <text x="{x}" y="{y - 14}" font-size="13" fill="#e8e2cf">{site.title}</text>
+    <text x="{x}" y="{y + 22}" font-size="11" font-family="sans-serif" fill="{fill}">{flashes}</text>
+    </g>
+    """
+}
+
+fn harbor_mark(harbor: Harbor) -> Html {
+  (x, y) = (pixel(harbor.x), pixel(harbor.y))
+  """
+    <circle cx="{x}" cy="{y}" r="7" fill="none" stroke="#9fd3ff" stroke-width="2"/>
+    <text x="{x}" y="{y - 12}" text-anchor="middle" font-size="13" font-style="italic" fill="#9fd3ff">{harbor.title}</text>
+    """
+}
+
+table track_color(outcome: Outcome) -> Str {
+  :arrived         => "#7fe0ff"
+  :waited_offshore => "#ffb347"
+  :ran_aground     => "#ff5c7a"
+}
+
+fn track(voyage: Voyage) -> Html {
+  places = voyage.log.map(watch => watch.position) + [voyage.end]
+  points = places.map(at => "{pixel(at.x)},{pixel(at.y)}").join(" ")
+  color = track_color(voyage.outcome)
+  """
+    <g><title>{report.story(voyage)}</title>
+    <polyline points="{points}" fill="none" stroke="{color}" stroke-width="2" stroke-linejoin="round" opacity="0.75"/>
+    <circle cx="{pixel(voyage.end.x)}" cy="{pixel(voyage.end.y)}" r="5" fill="{color}"/>
+    </g>
+    """
+}
