@@ -33,3 +33,5 @@ test "each sector has its own color" {
     expect Compass.all.filter(direction => sectors.toward(direction) is :green) == [painted]
   }
 }
+
+test "The Needle lights Sorrow Cove" { expect seen(:the_needle, -2, 1) == :red }

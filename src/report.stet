@@ -101,7 +101,7 @@ pub fn story(voyage: Voyage) -> Text {
   opening = "The {voyage.ship.vessel} {voyage.ship.name}"
   errors = mistakes(voyage).map(mistake => "{mistake.saw.title} for {mistake.took_it_for.title}")
   if not errors.is_empty() {
-    return "{opening} mistook {errors.join(" and ")}, and {ending}."
+    return "{opening} mistook {errors.join(", then ")}, and {ending}."
   }
 
   if voyage.outcome is :waited_offshore { return "{opening} {ending}. {reason_to_wait(voyage)}" }

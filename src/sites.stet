@@ -14,7 +14,7 @@ pub table Site | title: Str      | x: Int | y: Int | cliff: Int {
   st_orrin     | "St Orrin"      | 30     | 16     | 1
   firth_head   | "Firth Head"    | 33     | 4      | 1
   cape_sorrow  | "Cape Sorrow"   | 37     | 13     | 2
-  the_needle   | "The Needle"    | 43     | 10     | 1
+  the_needle   | "The Needle"    | 42     | 10     | 1
   black_tooth  | "Black Tooth"   | 44     | 17     | 0
   tarn_quay    | "Tarn Quay"     | 54     | 4      | 0
   far_ness     | "Far Ness"      | 58     | 15     | 2

@@ -84,7 +84,10 @@ pub fn sail(ship: Ship, chart: Chart, lights: [Light], weather: Weather, edit rn
     log.push(Watch { position, sighting, reckoning, heading })
 
     position = position.plus((heading else continue).step())
-    if is_tide_watch(watch) { position = position.plus(weather.tide.step()) }
+    if is_tide_watch(watch) and home.ground(position) is :sea {
+      position = position.plus(weather.tide.step())
+    }
+
     if home.ground(position) is not :sea {
       outcome = :ran_aground
       break

@@ -96,3 +96,15 @@ test "a careful navigator with a true chart never mistakes a light" (seed: Int, 
     expect not voyage.log.any(watch => watch.has_mistake()) and voyage.outcome is not :ran_aground
   }
 }
+
+test "the tide never lifts a ship over a rock" {
+  for seed in 0..300 {
+    voyage = sail_one(seed, chart_of(lit_coast(4, shuffled)), lit_coast(4, varied))
+    for watch in voyage.log {
+      steered_to = watch.position.plus((watch.heading else continue).step())
+      if home.ground(steered_to) is not :sea {
+        expect voyage.outcome is :ran_aground and voyage.end == steered_to
+      }
+    }
+  }
+}
