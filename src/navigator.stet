@@ -77,6 +77,10 @@ fn Navigator.error_if(self, glimpse: Glimpse, site: Site) -> Int {
 }
 
 fn Navigator.interpret(self, glimpse: Glimpse) -> Reading {
+  claim if result.taken_for() is some(site) {
+    any charted in @chart.lights { charted.site == site and glimpse.fits(charted) }
+  }
+
   possible = @chart.lights
     .filter(charted => glimpse.fits(charted) and @error_if(glimpse, charted.site) <= search_moves)
     .map(charted => charted.site)
@@ -90,6 +94,14 @@ fn Navigator.interpret(self, glimpse: Glimpse) -> Reading {
 
 // Matches a glimpse against the chart, and corrects the reckoning by it.
 pub fn Navigator.observe(edit self, glimpse: Glimpse) -> Reading uses nothing {
+  claim @chart == old @chart
+  claim match result.taken_for() {
+    some(site) => @doubt == 0
+      and @reckoning == glimpse.position_if(site)
+      and any charted in @chart.lights { charted.site == site and glimpse.fits(charted) }
+    none => @doubt == old @doubt and @reckoning == old @reckoning
+  }
+
   reading = @interpret(glimpse)
   if reading.taken_for() is some(site) {
     @reckoning = glimpse.position_if(site)
@@ -102,6 +114,8 @@ pub fn Navigator.observe(edit self, glimpse: Glimpse) -> Reading uses nothing {
 // Returns this watch's heading, or none to lie at anchor. The ship only moves if it would be clear
 // of the rocks wherever within the doubt it really is.
 pub fn Navigator.steer(edit self, watch: Int) -> Compass? uses nothing {
+  claim @chart == old @chart
+
   doubt = @doubt + if is_tide_watch(watch) { 1 } else { 0 }
   heading = try @best_heading(doubt)
   @reckoning = @reckoning.plus(heading.step())
@@ -110,6 +124,8 @@ pub fn Navigator.steer(edit self, watch: Int) -> Compass? uses nothing {
 }
 
 fn Navigator.best_heading(self, doubt: Int) -> Compass? {
+  claim if result is some(heading) { home.has_sea_room(@reckoning.plus(heading.step()), doubt) }
+
   // Off the edge of the map, any heading that leads back onto it will do.
   var least_effort = @bound_for.effort_from(@reckoning) else Int.max_value(), best: Compass? = none
   for heading in Compass.all {

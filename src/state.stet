@@ -79,10 +79,8 @@ pub fn State.pass_night(edit self, seed: Int) -> Night {
 pub fn State.remove_member(edit self, edit tx: Tx, _member_id: Str) {
   // A new table won't compile until it's listed here.
   State { towers: _, charts: _, nights: _, day: _ } = self
-  for site in Site.all {
-    tower = @tower(site)
-    if tower.is_kept_by(tx.user_id) { @towers.put(site.name, Tower { ..tower, keeper: none }) }
-  }
+  (name, tower) = @towers.find(it => it.keeper, tx.user_id) else return
+  @towers.put(name, Tower { ..tower, keeper: none })
 }
 
 // Whether `holds` is true of each tower that changed, given as it was and as it is.
@@ -108,34 +106,47 @@ pub State is saved_state.Stored {
       now.keeper == was.keeper or is_adopted or is_given_up
     })
 
-    tx.guard_rule("nobody takes a tower from its keeper", fair_handover)
+    kept_fair_handover = tx.keeps_rule("nobody takes a tower from its keeper", fair_handover)
+    proved require kept_fair_handover
 
     only_keeper = all_tower_changes(before, after, (was, now) => {
       was.is_kept_by(tx.user_id) or (now.works == was.works and now.hours_left >= was.hours_left)
     })
 
-    tx.guard_rule("only its keeper works on a tower", only_keeper)
+    kept_only_keeper = tx.keeps_rule("only its keeper works on a tower", only_keeper)
+    proved require kept_only_keeper
 
     paid_for = all_tower_changes(before, after, (was, now) => {
       if day != before.day { return now.works == was.works }
       now.hours_left == was.hours_left - hours_between(was.works, now.works)
     })
 
-    tx.guard_rule("all work comes out of the day's hours", paid_for)
+    kept_paid_for = tx.keeps_rule("all work comes out of the day's hours", paid_for)
+    proved require kept_paid_for
 
-    tx.guard_rule("an issued chart never changes", charts.all_old_rows(before.charts, _ => false))
+    kept_charts =
+      tx.keeps_rule("an issued chart never changes", charts.all_old_rows(before.charts, _ => false))
+    proved require kept_charts
 
     issued_today = charts.all_new_values(
       before.charts,
       issued => issued.issued_on_day,
       issued_on => is_harbor_master and issued_on == day,
     )
-    tx.guard_rule("only the harbor master issues a chart, and never backdates it", issued_today)
+    kept_issued_today =
+      tx.keeps_rule("only the harbor master issues a chart, and never backdates it", issued_today)
+    proved require kept_issued_today
 
-    tx.guard_rule("a reported night never changes", nights.all_old_rows(before.nights, _ => false))
+    kept_nights = tx.keeps_rule(
+      "a reported night never changes",
+      nights.all_old_rows(before.nights, _ => false),
+    )
+    proved require kept_nights
 
     is_next_day =
       day == before.day + 1 and nights.has(before.day) and not before.nights.has(before.day)
-    tx.guard_rule("a new day only comes after a night", day == before.day or is_next_day)
+    kept_next_day =
+      tx.keeps_rule("a new day only comes after a night", day == before.day or is_next_day)
+    proved require kept_next_day
   }
 }

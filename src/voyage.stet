@@ -9,7 +9,7 @@ import ./light { Light }
 import ./navigator { Glimpse, is_tide_watch, landfall_doubt, Navigator, Reading, Temper }
 import ./point { Compass, Point }
 import ./sites { Site }
-import ./weather { pick, Weather }
+import ./weather { is_within_reach, pick, Weather }
 
 const watches_till_dawn = 36
 const pilot_reach = 1    // A pilot boards a ship that's this many moves from its harbor.
@@ -71,9 +71,17 @@ pub data Voyage { ship: Ship, chart_edition: Int, log: List<Watch>, end: Point, 
 pub fn Voyage.sightings(self) -> List<Sighting> { @log.filter_map(watch => watch.sighting) }
 
 pub fn sail(ship: Ship, chart: Chart, lights: [Light], weather: Weather, edit rng: Rng) -> Voyage {
+  claim every watch in result.log { is_fair(watch, lights) }
+  claim if result.outcome is :ran_aground { result.log.any(watch => watch.has_mistake()) }
+
   var navigator = Navigator(chart, ship.bound_for, ship.temper, ship.reckoning)
   var position = ship.start, log = List<Watch>(), outcome = Outcome.waited_offshore
   for watch in 1..watches_till_dawn + 1 {
+    invariant outcome is :waited_offshore
+    invariant every earlier in log { is_fair(earlier, lights) }
+    invariant log.any(earlier => earlier.has_mistake())
+      or is_within(position, navigator.reckoning, navigator.doubt)
+
     var sighting: Sighting? = none
     if weather.fog.look_out(lights, position, edit rng) is some((light, glimpse)) {
       sighting = Sighting { light, glimpse, reading: navigator.observe(glimpse) }
@@ -100,4 +108,17 @@ pub fn sail(ship: Ship, chart: Chart, lights: [Light], weather: Weather, edit rn
   }
 
   Voyage { ship, chart_edition: chart.edition, log, end: position, outcome }
+}
+
+// Whatever was seen in this watch was lit, in range, and not behind land.
+spec fn is_fair(watch: Watch, lights: [Light]) -> Bool {
+  if watch.sighting is some(sighting) {
+    is_within_reach(lights, sighting.light, watch.position)
+  } else {
+    true
+  }
+}
+
+spec fn is_within(a: Point, b: Point, moves: Int) -> Bool {
+  -moves <= a.x - b.x <= moves and -moves <= a.y - b.y <= moves
 }

@@ -26,6 +26,12 @@ pub fn pick<T: Copy>(edit rng: Rng, choices: [T]) -> T { choices[rng.below(choic
 
 // Returns a glimpse of one of the lights that reach the ship, with the tower that it came from.
 pub fn Fog.look_out(self, lights: [Light], ship: Point, edit rng: Rng) -> (Site, Glimpse)? {
+  claim if result is some((site, glimpse)) {
+    is_within_reach(lights, site, ship)
+      and glimpse.offset.x == ship.x - site.x
+      and glimpse.offset.y == ship.y - site.y
+  }
+
   if rng.below(100) >= @gap_chance { return none }
   in_sight = lights.filter(light => light.seen_from(home, ship, @visibility) is not none)
   light = try rng.choice(in_sight)
@@ -33,4 +39,8 @@ pub fn Fog.look_out(self, lights: [Light], ship: Point, edit rng: Rng) -> (Site,
   beats = light.pattern.fragment(rng.below(light.pattern.period()), @beats)
   if not beats.has(true) { return none }  // The fog closed again before it flashed.
   (light.site, Glimpse { offset: ship.minus(light.site.place()), color, beats })
+}
+
+pub spec fn is_within_reach(lights: [Light], site: Site, ship: Point) -> Bool {
+  any light in lights { light.site == site and can_reach(home, light, ship) }
 }
