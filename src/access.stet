@@ -35,7 +35,10 @@ pub fn tower_to_release(state: State, tx: Tx, site: Site) -> Tower {
 
   // Otherwise one supporter could spend the day's hours of every free tower in turn.
   if tower.hours_left < hours_per_day {
-    fail error.conflict("You've worked here today, so stay until tomorrow.", code: "worked_today")
+    fail error.conflict(
+      "This tower was worked on today, so keep it until tomorrow.",
+      code: "worked_today",
+    )
   }
 
   tower

@@ -1,6 +1,8 @@
 // These tests run the real server on a simulated network, disk and clock.
 import json
 import tasks
+import server/access_test { Customer }
+import server/request_search
 import server/scenarios { Reply, TestClient, anonymous, as_user, day, kill, start, wait }
 
 fn with_server(scenario: fn()) {
@@ -230,5 +232,34 @@ test "anyone can see the coast, and a night's map has its lights and ships" with
     expect today.header("content-type").starts_with("image/svg+xml")
     expect today.body.contains("●○○") and today.body.count("<polyline") == 0
     expect night.body.contains("●○○") and night.body.count("<polyline") == 12
+  })
+}
+
+// A keeper with a lit tower, on a coast that has a chart and a night behind it.
+fn set_up_keeper(name: Str) -> Customer {
+  site = if name == access_test.names[0] { "st_orrin" } else { "cape_sorrow" }
+  (keeper, master) = (light_up(name, site, "*--"), log_in("master"))
+  expect master.post("/charts", "").status() == 201
+  expect master.post("/nights", "").status() == 201
+  expect keeper.put("/towers/{site}/sectors", `{"s":"red"}`).status() == 200
+  Customer { people: [keeper], staff: [master] }
+}
+
+// This sends thousands of generated requests, and fails if one breaks a rule in state.stet, causes
+// a panic or gets a 500.
+test "no sequence of requests breaks a rule" (seed: request_search.Seed) with scenarios {
+  request_search.run(with_server, seed, set_up_keeper)
+}
+
+test "a guest can't change anything, or read who keeps the towers" with scenarios {
+  with_server(() => {
+    _ = set_up_keeper(access_test.names[0])
+    for path in ["/towers", "/towers/st_orrin", "/charts", "/charts/1", "/nights", "/nights/1"] {
+      expect anonymous().get(path).status() == 401
+    }
+
+    for path in ["/charts", "/nights", "/towers/st_orrin/lamps", "/towers/st_orrin/storeys"] {
+      expect anonymous().post(path, "").status() == 401
+    }
   })
 }
