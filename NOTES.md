@@ -14,3 +14,17 @@
 5. No tower gets more than one day's work in a day, and work that's refused costs nothing.
 6. A chart that has been issued and a night that has been reported never change.
 7. No ship runs aground unless it mistook one light for another.
+
+## Other rules
+- Anyone may sign up, and nothing stops one person from having several accounts. A keeper's login name is shown to other members.
+- A tower keeps its light and its remaining hours when it's freed, and goes on shining without a keeper.
+- A keeper can't give up a tower that has been worked on today. The harbor master can free it, and so does deleting the account.
+- Setting the pattern or the sectors that a tower already has takes no hours. Nothing that's built can be taken down.
+- A pattern is shown in its shortest form, from the beat that puts the most light first, so `-*--**` comes back as `**-*--`.
+- A sector is named for where the ship lies from the tower, so `s` is seen from the south.
+- A line of sight that grazes a corner of land is blocked. Reefs hide nothing, and no height sees over land.
+- A chart is refused if no light has changed since the last one. Edition 0 is the old survey, which has no lights.
+- A ship counts a glimpse against a charted light only within that light's charted range and color, so a longer range does little until it's charted.
+- A lookout catches at most one glimpse in a watch, of any one light in sight, and knows its bearing and distance. A night has 36 watches.
+- A ship that hasn't arrived or grounded by dawn has waited offshore. Each night has a new fleet.
+- Nights fall whether or not anyone plays. If the server was down over several midnights, just one night falls.

@@ -1,4 +1,98 @@
 # Lights Along the Coast
 
-An HTTP service for a cooperative game. Players restore lighthouses and choose their flash
-patterns, and simulated sailors have to work out which light they're seeing.
+An HTTP service for a cooperative game. Up to twelve supporters each restore a ruined lighthouse and
+choose its flash pattern. Each night twelve ships catch fragments of those patterns through fog,
+match them against their charts, and steer for harbor. A night is perfect if they all arrive. See how
+many perfect nights in a row your coast can manage.
+
+## Run it
+
+    stet build
+    HARBOR_MASTER=master HARBOR_MASTER_PASSWORD='fog on the water' tmp/main
+
+It listens on `HOST` and `PORT` (127.0.0.1:8080), and keeps its data in the folder `DATA` (data).
+Open http://127.0.0.1:8080/coast/map.svg to see the coast. Then, in another shell, play a first day:
+
+    U=127.0.0.1:8080
+    token() { sed 's/.*"token":"\([^"]*\)".*/Authorization: Bearer \1/'; }
+    ANN=$(curl -s $U/join --json '{"name":"ann","password":"a long password"}' | token)
+    MASTER=$(curl -s $U/login --json '{"name":"master","password":"fog on the water"}' | token)
+
+    curl -H "$ANN" -X POST $U/towers/st_orrin/keeper
+    curl -H "$ANN" -X POST $U/towers/st_orrin/storeys
+    curl -H "$ANN" -X POST $U/towers/st_orrin/lamps
+    curl -H "$ANN" -X PUT $U/towers/st_orrin/pattern --json '{"pattern":"**-*--"}'
+    curl -H "$MASTER" -X POST $U/charts
+    curl -H "$MASTER" -X POST $U/nights
+    curl -H "$ANN" $U/nights/1
+
+One small light brings few ships in. It takes most of the towers, and about a week's work.
+
+## How to play
+
+Each tower has six hours of work a day, which can't be saved up. It's lit once it has a lamp and a
+pattern, and its range is the lesser of its horizon and its lamps' reach.
+
+| Job | Hours | What it does |
+|-|-|-|
+| A storey, up to five | 2, 3, 4, 5, then 6 | The horizon is 3 miles, plus up to 2 for a cliff, plus 2 for each storey |
+| A lamp, up to five | 2, 3, 4, 5, then 6 | The first reaches 6 miles, and each other adds 3 |
+| A pattern | 1 | 2 to 12 beats of `*` (lit) and `-` (dark), with at least one of each |
+| Sectors | 2 | `white`, `red`, `green` or `dark` toward each of `n`, `ne` … `nw`. Red and green cut the lamps' reach by a third |
+
+- **Be unlike your neighbors.** A lookout catches only 4 to 8 beats, and `*--*` could come from `*--`
+  or from `**--`. If several charted lights within ten miles fit, a careful navigator waits and a bold
+  one guesses. A colored sector tells similar lights apart.
+- **Change with care.** A smack carries today's chart, a coaster yesterday's, and a barque the one of
+  three days ago. Until a new chart reaches them, your light may be ignored, or taken for another.
+- **Light the whole way in.** Without a known light, a navigator grows less sure of the ship's place,
+  and anchors sooner than risk the rocks. Land hides a light, and fog cuts up to 30% off its range.
+
+## Routes
+
+| Route | Who | What |
+|-|-|-|
+| `POST /join`, `POST /login` | anyone | Send `name` and `password`, and get a bearer token |
+| `POST /logout`, `DELETE /me` | members | Leave. After ten minutes, deleting an account takes its `password` |
+| `GET /coast`, `/coast/map.svg` | anyone | The day, the harbors and the map, or a picture of where the lights reach |
+| `GET /towers`, `/towers/:site` | members | Keepers, work done and what the next job costs |
+| `POST /towers/:site/keeper` | members | Adopt a free tower |
+| `DELETE /towers/:site/keeper` | its keeper, harbor master | Free it |
+| `POST /towers/:site/storeys`, `/lamps` | its keeper | Add one |
+| `PUT /towers/:site/pattern` | its keeper | `{"pattern":"**-*--"}` |
+| `PUT /towers/:site/sectors` | its keeper | `{"sw":"red","se":"green"}`. The rest are white |
+| `GET /charts`, `/charts/:edition` | members | The latest chart and the towers that it's wrong about, or any edition |
+| `POST /charts` | harbor master | Issue a chart of the lights as they are now |
+| `POST /nights` | harbor master | End the day now. It also ends at midnight UTC |
+| `GET /nights?limit=&from=` | members | Each night's totals, newest first. Pass `next` as `from` |
+| `GET /nights/:night` | members | Who arrived, waited or mistook a light, and how each light was read |
+| `GET /nights/:night/ships/:ship` | members | The logbook of ship 1 to 12, watch by watch |
+| `GET /nights/:night/map.svg` | anyone | The ships' tracks |
+
+Send an `idempotency-key` header with a write to make it safe to retry.
+
+## What's proved
+
+- Beats that differ only in their starting point make the same pattern. That the pattern still
+  flashes as it was written is only tested, though on every possible pattern.
+- Every sighting on a voyage is of one of that night's lights, within its range, with no land on the
+  straight line to it but the square that the tower stands on. The shorter ranges of fog and colored
+  glass, and the range that a tower's work earns, are only tested.
+- A navigator only takes a position from a light that's on the ship's chart. Whether a glimpse fits a
+  light is only tested.
+- No ship runs aground unless it mistook one light for another.
+- No route or job lets anyone but its keeper work on a tower, or anyone but its keeper or the harbor
+  master free it. All work comes out of the day's six hours, a refused job costs nothing, and a new day
+  only comes after a night.
+- An issued chart and a reported night never change, and only the harbor master issues charts.
+
+The last two trust the library's store and sign-in, and are also checked on every change.
+
+## What's only tested
+
+- That ships steer only by what they saw and their chart. The navigator's code is given nothing else
+  from the night, and a test repeats every heading from a logbook's glimpses and the chart. Which chart
+  each ship carries is tested too.
+- That ships do arrive, and that more work and clearer patterns bring in more of them.
+- One tower to a supporter, which is also checked on every change, and who may call a night.
+- The reports, the pictures, requests that race, and recovery from crashes and disk faults.
