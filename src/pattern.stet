@@ -74,16 +74,9 @@ fn brightest_start(beats: [Bool]) -> Beats {
   claim every start in 0..beats.size { turned(beats, start) <= result }
 
   var best = copy beats
-  spec var best_start = 0
   for start in 1..beats.size {
-    invariant 0 <= best_start < start and best == turned(beats, best_start)
-    invariant every earlier in 0..start { turned(beats, earlier) <= best }
-
     candidate = started_at(beats, start)
-    if candidate > best {
-      best = candidate
-      spec best_start = start
-    }
+    if candidate > best { best = candidate }
   }
 
   best

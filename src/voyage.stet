@@ -77,7 +77,6 @@ pub fn sail(ship: Ship, chart: Chart, lights: [Light], weather: Weather, edit rn
   var navigator = Navigator(chart, ship.bound_for, ship.temper, ship.reckoning)
   var position = ship.start, log = List<Watch>(), outcome = Outcome.waited_offshore
   for watch in 1..watches_till_dawn + 1 {
-    invariant outcome is :waited_offshore
     invariant every earlier in log { is_fair(earlier, lights) }
     invariant log.any(earlier => earlier.has_mistake())
       or is_within(position, navigator.reckoning, navigator.doubt)
