@@ -11,7 +11,7 @@
 2. Two patterns that differ only in their starting point count as identical.
 3. A light is never seen through a headland or beyond its range.
 4. Nobody else changes my light, or takes my tower while I keep it. Only the harbor master can relieve me of it.
-5. No tower gets more than one day's work in a day, and work that's refused costs nothing.
+5. No tower gets more than one day's work in a day, and work that's refused costs nothing. Nothing that's built can be taken down.
 6. A chart that has been issued and a night that has been reported never change.
 7. No ship runs aground unless it mistook one light for another.
 
@@ -19,7 +19,7 @@
 - Anyone may sign up, and nothing stops one person from having several accounts. A keeper's login name is shown to other members.
 - A tower keeps its light and its remaining hours when it's freed, and goes on shining without a keeper.
 - A keeper can't give up a tower that has been worked on today. The harbor master can free it, and so does deleting the account.
-- Setting the pattern or the sectors that a tower already has takes no hours. Nothing that's built can be taken down.
+- Setting the pattern or the sectors that a tower already has takes no hours.
 - A pattern is shown in its shortest form, from the beat that puts the most light first, so `-*--**` comes back as `**-*--`.
 - A sector is named for where the ship lies from the tower, so `s` is seen from the south.
 - A line of sight that grazes a corner of land is blocked. Reefs hide nothing, and no height sees over land.

@@ -42,6 +42,12 @@ pub fn Works.carry_out(edit self, job: Job, edit hours_left: Hours) {
   claim if fails { self == old self and hours_left == old hours_left }
   claim hours_left == old hours_left - hours_between(old self, self)
 
+  // A job does just what was asked, and is only refused for lack of room or of hours.
+  claim if succeeds { (old self).with_job_done(job) == some(self) }
+  claim succeeds
+    == ((old self).with_job_done(job) is some(done)
+      and hours_between(old self, done) <= old hours_left)
+
   needed = @hours_for(job) else fail Refusal.at_the_limit
   if needed > hours_left { fail Refusal.not_enough_hours(needed, hours_left) }
   hours_left -= needed
@@ -50,6 +56,15 @@ pub fn Works.carry_out(edit self, job: Job, edit hours_left: Hours) {
     :add_lamp => @lamps += 1
     :set_pattern(pattern) => @pattern = pattern
     :set_sectors(sectors) => @sectors = sectors
+  }
+}
+
+spec fn Works.with_job_done(self, job: Job) -> Works? {
+  match job {
+    :add_storey => if @storeys < 5 { Works { ..self, storeys: @storeys + 1 } } else { none }
+    :add_lamp => if @lamps < 5 { Works { ..self, lamps: @lamps + 1 } } else { none }
+    :set_pattern(pattern) => Works { ..self, pattern }
+    :set_sectors(sectors) => Works { ..self, sectors }
   }
 }
 

@@ -124,6 +124,16 @@ pub State is saved_state.Stored {
     kept_paid_for = tx.keeps_rule("all work comes out of the day's hours", paid_for)
     proved require kept_paid_for
 
+    // Without this, taking a storey down would count as negative work, and bring its hours back.
+    still_stands = all_tower_changes(before, after, (was, now) => {
+      now.works.storeys >= was.works.storeys
+        and now.works.lamps >= was.works.lamps
+        and (now.works.pattern is not none or was.works.pattern is none)
+    })
+
+    kept_still_stands = tx.keeps_rule("nothing that's built is taken down", still_stands)
+    proved require kept_still_stands
+
     kept_charts =
       tx.keeps_rule("an issued chart never changes", charts.all_old_rows(before.charts, _ => false))
     proved require kept_charts

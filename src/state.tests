@@ -9,16 +9,21 @@ fn blank_chart(edition: Int, issued_on_day: Int) -> Chart {
   Chart { edition, issued_on_day, lights: [] }
 }
 
-// Whether the rules let `user_id` make this edit, on a coast where Ann keeps Gull Ness.
-fn is_allowed(user_id: Str, make_edit: fn(edit State)) -> Bool {
+// The name of the rule that stops `user_id` from making this edit, if one does.
+fn broken_rule(before: State, user_id: Str, make_edit: fn(edit State)) -> Text? {
   role = if user_id == "master" { harbor_master_role } else { 0 }
-  var before = State {}
-  before.towers.put("gull_ness", kept_by("ann"))
-  before.charts.put(1, blank_chart(1, 1))
   var after = copy before, tx = saved_state.fake_tx(user_id, Moment.epoch(), role)
   make_edit(edit after)
   saved_state.run_rules(before, after, edit tx)
-  tx.broken_rule is none
+  tx.broken_rule.map(rule => "{rule}")
+}
+
+// Whether the rules let `user_id` make this edit, on a coast where Ann keeps Gull Ness.
+fn is_allowed(user_id: Str, make_edit: fn(edit State)) -> Bool {
+  var before = State {}
+  before.towers.put("gull_ness", kept_by("ann"))
+  before.charts.put(1, blank_chart(1, 1))
+  broken_rule(before, user_id, make_edit) is none
 }
 
 test "nobody takes a tower from its keeper" {
@@ -52,6 +57,36 @@ test "all work comes out of the day's hours" {
     "ann",
     state => state.towers.put("gull_ness", with_lamp("ann", each(3, 5, 6))),
   )
+}
+
+const half_built = Works { storeys: 2, lamps: 2, pattern: pattern.Pattern.read("*--") }
+
+// Ann has lit Gull Ness, and has no hours left today.
+fn with_one_light() -> State {
+  var state = State {}
+  state.towers.put("gull_ness", Tower { ..kept_by("ann"), works: half_built, hours_left: 0 })
+  state
+}
+
+test "nothing that's built is taken down, even if the hours add up" {
+  (works, hours_left) = each(
+    (Works { ..half_built, storeys: 1 }, 3),
+    (Works { ..half_built, lamps: 1 }, 3),
+    (Works { ..half_built, storeys: 0, lamps: 3 }, 1),
+  )
+  lowered = Tower { ..kept_by("ann"), works, hours_left }
+  expect broken_rule(with_one_light(), "ann", state => state.towers.put("gull_ness", lowered))
+    == "nothing that's built is taken down"
+}
+
+test "a pattern can be changed, but not taken away" {
+  var before = with_one_light()
+  _ = before.pass_night(1)
+  new_pattern = each(pattern.Pattern.read("*-"), none)
+  works = Works { ..half_built, pattern: new_pattern }
+  changed = Tower { ..kept_by("ann"), works, hours_left: 5 }
+  rule = broken_rule(before, "ann", state => state.towers.put("gull_ness", changed))
+  expect (rule is none) == (new_pattern is not none)
 }
 
 test "an issued chart never changes" {
