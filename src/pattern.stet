@@ -94,13 +94,26 @@ pub fn Pattern.period(self) -> Int { @beats.size }
 
 // What someone sees who watches for `size` beats, from the beat `start` on.
 pub fn Pattern.fragment(self, start: Size, size: Size) -> Beats {
+  claim result.size == size and @flashes_from(start, result)
+
   List.filled_by(size, at => @beats[(start + at) % @beats.size])
 }
 
 pub fn Pattern.could_show(self, fragment: [Bool]) -> Bool {
+  claim result == @flashes(fragment)
+
   for start in 0..@beats.size {
     if @fragment(start, fragment.size) == fragment { return true }
   }
 
   false
+}
+
+// Whether these beats come one after another somewhere in the pattern's endless repeats.
+pub spec fn Pattern.flashes(self, fragment: [Bool]) -> Bool {
+  any start in 0..@beats.size { @flashes_from(start, fragment) }
+}
+
+pub spec fn Pattern.flashes_from(self, start: Int, fragment: [Bool]) -> Bool {
+  start >= 0 and every at in 0..fragment.size { fragment[at] == @beats[(start + at) % @beats.size] }
 }

@@ -4,6 +4,10 @@ fn could_show(text: Str, fragment: Str) -> Bool {
   pattern(text).could_show(read_beats(fragment) else panic("not beats"))
 }
 
+fn spelled(bits: Int, size: Int) -> Text {
+  bits.to_radix(2, size).replace("1", "*").replace("0", "-")
+}
+
 expect pattern("--*-*") == pattern("*-*--")
 expect pattern("-*-*-*") == pattern("*-")
 expect pattern("**-*---") != pattern("*-**---")  // One is the other backwards.
@@ -24,7 +28,7 @@ test "a fragment may run over the end of the pattern, and round again" {
 test "every pattern there is flashes as written, and is the same from each starting point" {
   for size in 2..=12 {
     for bits in 1..(1 << size) - 1 {
-      text = bits.to_radix(2, size).replace("1", "*").replace("0", "-")
+      text = spelled(bits, size)
       written = pattern(text)
       shown = write_beats(written.fragment(0, 3 * size))
       expect shown.contains(text + text) and size % written.period() == 0
@@ -35,7 +39,25 @@ test "every pattern there is flashes as written, and is the same from each start
   }
 }
 
-test "a pattern could show just what's somewhere in its repeats" (bits: u8, seen: [Bool; 5]) {
-  text = "*-" + Int(bits).to_radix(2, 1).replace("1", "*").replace("0", "-")
-  expect pattern(text).could_show(seen) == text.repeat(4).contains(write_beats(seen))
+test "a pattern could show just what's somewhere in its repeats" (bits: u8, seen: List<Bool>) {
+  text = "*-" + spelled(bits, 1)
+  expect pattern(text).could_show(seen) == text.repeat(seen.size + 1).contains(write_beats(seen))
+}
+
+// Drawn beats seldom fit once there are eight of them, so this tries all that a lookout can catch.
+type PatternSize = Int where 2 <= it <= 12
+
+test "each fragment of four to eight beats fits just the patterns that have it" (
+  bits: u16,
+  size: PatternSize,
+) {
+  text = spelled(1 + Int(bits) % ((1 << size) - 2), size)
+  (written, repeats) = (pattern(text), text.repeat(5))
+  for caught in 4..=8 {
+    for seen in 0..1 << caught {
+      fragment = spelled(seen, caught)
+      expect written.could_show(read_beats(fragment) else panic("not beats"))
+        == repeats.contains(fragment)
+    }
+  }
 }
