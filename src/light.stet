@@ -50,6 +50,8 @@ pub type Percent = Int where 0 <= it <= 100
 
 // The color that would reach a ship at `offset` from the tower, with no land in the way.
 pub fn Light.color_at(self, offset: Point, visibility: Percent) -> Color? {
+  claim every color: Color { (result == some(color)) == @sends(color, offset, visibility) }
+
   color = @sectors.toward(offset.direction())
   range = match color {
     :white => @range
@@ -61,9 +63,24 @@ pub fn Light.color_at(self, offset: Point, visibility: Percent) -> Color? {
   if (offset.x * offset.x + offset.y * offset.y) * 10_000 <= reach * reach { color } else { none }
 }
 
+// Whether `offset` is in a sector of this color, and within what the air leaves of that color's
+// range.
+pub spec fn Light.sends(self, color: Color, offset: Point, visibility: Int) -> Bool {
+  range = if color is :white { @range } else { @colored_range }
+  color is not :dark
+    and color == @sectors.toward(offset.direction())
+    and 100 * 100 * (offset.x * offset.x + offset.y * offset.y)
+      <= (range * visibility) * (range * visibility)
+}
+
 // The color that a ship sees, or none if it can't see this light.
 pub fn Light.seen_from(self, coast: Coast, ship: Point, visibility: Percent) -> Color? {
   claim if result is not none { can_reach(coast, self, ship) }
+  claim every color: Color {
+    (result == some(color))
+      == (@sends(color, ship.minus(@site.place()), visibility)
+        and coast.is_in_view(@site.place(), ship))
+  }
 
   color = try @color_at(ship.minus(@site.place()), visibility)
   if coast.is_in_view(@site.place(), ship) { color } else { none }

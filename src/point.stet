@@ -29,6 +29,8 @@ pub fn Compass.step(self) -> Point { Point { x: @x, y: @y } }
 // The compass point that's nearest to this step's direction. The step's angle from an axis is under
 // 22.5 degrees if its other part is under (sqrt(2) - 1) times as long, which is squared here.
 pub fn Point.direction(self) -> Compass {
+  claim @lies_toward(result)
+
   (across, down) = (@x.abs(), @y.abs())
   both_squared = (across + down) * (across + down)
   if both_squared < 2 * down * down {
@@ -46,6 +48,13 @@ pub fn Point.direction(self) -> Compass {
   } else {
     :se
   }
+}
+
+// Whether this step is within 22.5 degrees of a compass point, on either side of it.
+spec fn Point.lies_toward(self, direction: Compass) -> Bool {
+  along = @x * direction.x + @y * direction.y
+  aside = (@x * direction.y - @y * direction.x).abs()
+  along >= 0 and (along + aside) * (along + aside) <= 2 * along * along
 }
 
 test "a direction is the nearest compass point" {

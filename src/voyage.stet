@@ -9,7 +9,7 @@ import ./light { Light }
 import ./navigator { Glimpse, is_tide_watch, landfall_doubt, Navigator, Reading, Temper }
 import ./point { Compass, Point }
 import ./sites { Site }
-import ./weather { is_within_reach, pick, Weather }
+import ./weather { Fog, is_within_reach, pick, Weather }
 
 const watches_till_dawn = 36
 const pilot_reach = 1    // A pilot boards a ship that's this many moves from its harbor.
@@ -71,13 +71,13 @@ pub data Voyage { ship: Ship, chart_edition: Int, log: List<Watch>, end: Point, 
 pub fn Voyage.sightings(self) -> List<Sighting> { @log.filter_map(watch => watch.sighting) }
 
 pub fn sail(ship: Ship, chart: Chart, lights: [Light], weather: Weather, edit rng: Rng) -> Voyage {
-  claim every watch in result.log { is_fair(watch, lights) }
+  claim every watch in result.log { is_fair(watch, lights, weather.fog) }
   claim if result.outcome is :ran_aground { result.log.any(watch => watch.has_mistake()) }
 
   var navigator = Navigator(chart, ship.bound_for, ship.temper, ship.reckoning)
   var position = ship.start, log = List<Watch>(), outcome = Outcome.waited_offshore
   for watch in 1..watches_till_dawn + 1 {
-    invariant every earlier in log { is_fair(earlier, lights) }
+    invariant every earlier in log { is_fair(earlier, lights, weather.fog) }
     invariant log.any(earlier => earlier.has_mistake())
       or is_within(position, navigator.reckoning, navigator.doubt)
 
@@ -109,10 +109,14 @@ pub fn sail(ship: Ship, chart: Chart, lights: [Light], weather: Weather, edit rn
   Voyage { ship, chart_edition: chart.edition, log, end: position, outcome }
 }
 
-// Whatever was seen in this watch was lit, in range, and not behind land.
-spec fn is_fair(watch: Watch, lights: [Light]) -> Bool {
+// Whatever was seen in this watch was lit, in range, and not behind land, and the glimpse is
+// what tonight's fog let through of it to where the ship really was.
+spec fn is_fair(watch: Watch, lights: [Light], fog: Fog) -> Bool {
   if watch.sighting is some(sighting) {
     is_within_reach(lights, sighting.light, watch.position)
+      and sighting.glimpse.offset.x == watch.position.x - sighting.light.x
+      and sighting.glimpse.offset.y == watch.position.y - sighting.light.y
+      and fog.lets_through(sighting.glimpse, lights, sighting.light)
   } else {
     true
   }

@@ -13,10 +13,11 @@ fn chart_of(lights: [Light]) -> Chart {
   Chart { edition: 1, issued_on_day: 1, lights: copy lights }
 }
 
-fn sail_one(seed: Int, chart: Chart, lights: [Light]) -> Voyage {
+fn sail_one(seed: Int, chart: Chart, lights: [Light], fog: Fog? = none) -> Voyage {
   var rng = random.new(seed)
   ship = Ship.draw("Tern", pick(edit rng, Harbor.all), edit rng)
-  sail(ship, chart, lights, Weather.draw(edit rng), edit rng)
+  drawn = Weather.draw(edit rng)
+  sail(ship, chart, lights, Weather { ..drawn, fog: fog else drawn.fog }, edit rng)
 }
 
 const varied: List<Text> = ["*-", "*--", "***-", "**--", "*----", "**-"]
@@ -77,13 +78,18 @@ test "a logbook's glimpses and the chart are enough to repeat every heading" (
   }
 }
 
-test "a glimpse is a true piece of the light that was seen" (seed: Int, shown: [Plan; 12]) {
+test "a glimpse is a true piece of the light that was seen, cut short by the night's fog" (
+  seed: Int,
+  fog: Fog,
+  shown: [Plan; 12],
+) {
   lights = each(lights_of(shown), lit_coast(5, varied))
-  for watch in sail_one(seed, chart_of(lights), lights).log {
+  for watch in sail_one(seed, chart_of(lights), lights, fog).log {
     Sighting { light, glimpse, .. } = watch.sighting else continue
     source = lights.first_where(it => it.site == light) else panic("a dark tower was seen")
     expect light.place().plus(glimpse.offset) == watch.position
-    expect source.seen_from(home, watch.position, 100) == glimpse.color
+    expect source.seen_from(home, watch.position, fog.visibility) == glimpse.color
+    expect glimpse.beats.size == fog.beats
     expect glimpse.beats.has(true)
       and "{source.pattern}".repeat(5).contains(pattern.write_beats(glimpse.beats))
   }

@@ -32,6 +32,8 @@ pub fn Fog.look_out(self, lights: [Light], ship: Point, edit rng: Rng) -> (Site,
       and glimpse.offset.y == ship.y - site.y
   }
 
+  claim if result is some((site, glimpse)) { @lets_through(glimpse, lights, site) }
+
   if rng.below(100) >= @gap_chance { return none }
   in_sight = lights.filter(light => light.seen_from(home, ship, @visibility) is not none)
   light = try rng.choice(in_sight)
@@ -43,4 +45,14 @@ pub fn Fog.look_out(self, lights: [Light], ship: Point, edit rng: Rng) -> (Site,
 
 pub spec fn is_within_reach(lights: [Light], site: Site, ship: Point) -> Bool {
   any light in lights { light.site == site and can_reach(home, light, ship) }
+}
+
+// Whether a glimpse is a true piece of the light at `site`, as this fog lets it be seen: in its
+// sector's color, within that color's range in this fog, and for just this fog's number of beats.
+pub spec fn Fog.lets_through(self, glimpse: Glimpse, lights: [Light], site: Site) -> Bool {
+  glimpse.beats.size == @beats and glimpse.beats.has(true) and any light in lights {
+    light.site == site
+      and light.sends(glimpse.color, glimpse.offset, @visibility)
+      and light.pattern.flashes(glimpse.beats)
+  }
 }
