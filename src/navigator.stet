@@ -76,10 +76,38 @@ fn Navigator.error_if(self, glimpse: Glimpse, site: Site) -> Int {
   glimpse.position_if(site).moves_to(@reckoning)
 }
 
+// By the chart, this light would show that color and those beats to a ship on open water, within
+// ten moves of the reckoning.
+spec fn Navigator.could_be_seeing(self, charted: Light, glimpse: Glimpse) -> Bool {
+  (x, y) = (charted.site.x + glimpse.offset.x, charted.site.y + glimpse.offset.y)
+  charted.sends(glimpse.color, glimpse.offset, 100)
+    and charted.pattern.flashes(glimpse.beats)
+    and home.ground(glimpse.position_if(charted.site)) is :sea
+    and -10 <= x - @reckoning.x <= 10
+    and -10 <= y - @reckoning.y <= 10
+}
+
+// Every charted light that could be the one is considered, and no other.
+spec fn Navigator.should_read(self, glimpse: Glimpse, reading: Reading) -> Bool {
+  fitting =
+    @chart.lights.filter(charted => @could_be_seeing(charted, glimpse)).map(charted => charted.site)
+  match reading {
+    :not_on_chart => fitting.is_empty()
+    :recognized(site) => fitting == [site]
+    :unsure(sites) => fitting.size > 1 and @temper is :careful and sites == fitting
+    :guessed(site) => fitting.size > 1
+      and @temper is :bold
+      and fitting.has(site)
+      and every other in fitting { @error_if(glimpse, site) <= @error_if(glimpse, other) }
+  }
+}
+
 fn Navigator.interpret(self, glimpse: Glimpse) -> Reading {
   claim if result.taken_for() is some(site) {
     any charted in @chart.lights { charted.site == site and glimpse.fits(charted) }
   }
+
+  claim @should_read(glimpse, result)
 
   possible = @chart.lights
     .filter(charted => glimpse.fits(charted) and @error_if(glimpse, charted.site) <= search_moves)
@@ -95,6 +123,7 @@ fn Navigator.interpret(self, glimpse: Glimpse) -> Reading {
 // Matches a glimpse against the chart, and corrects the reckoning by it.
 pub fn Navigator.observe(edit self, glimpse: Glimpse) -> Reading uses nothing {
   claim @chart == old @chart
+  claim (old self).should_read(glimpse, result)
   claim match result.taken_for() {
     some(site) => @doubt == 0
       and @reckoning == glimpse.position_if(site)

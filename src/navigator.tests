@@ -62,6 +62,20 @@ test "a glimpse that fits nothing on the chart is ignored" {
   expect navigator.reckoning == Point { x: 33, y: 22 } and navigator.doubt == 5
 }
 
+test "a light is believed if the reckoning would be ten moves out, but not eleven" {
+  var navigator = off_st_orrin(:bold, [charted(:black_tooth, "*--")])
+  glimpse = due_north(5, "*--*")
+  expect navigator.observe(glimpse) == :not_on_chart
+  expect navigator.observe(Glimpse { ..glimpse, offset: Point { x: -1, y: 5 } })
+    == :recognized(:black_tooth)
+}
+
+test "a light that would put the ship on a reef is ruled out" {
+  var navigator = off_st_orrin(:careful, neighbors)
+  expect home.ground(Point { x: 37, y: 16 }) is :reef
+  expect navigator.observe(due_north(3, "*--*")) == :recognized(:st_orrin)
+}
+
 test "a wrong guess is put right by a better glimpse" {
   var navigator = off_st_orrin(:bold, neighbors)
   expect navigator.observe(due_north(7, "*--*")) == :guessed(:st_orrin)
