@@ -88,7 +88,7 @@ spec fn Navigator.could_be_seeing(self, charted: Light, glimpse: Glimpse) -> Boo
 }
 
 // Every charted light that could be the one is considered, and no other.
-spec fn Navigator.should_read(self, glimpse: Glimpse, reading: Reading) -> Bool {
+pub spec fn Navigator.should_read(self, glimpse: Glimpse, reading: Reading) -> Bool {
   fitting =
     @chart.lights.filter(charted => @could_be_seeing(charted, glimpse)).map(charted => charted.site)
   match reading {
@@ -167,4 +167,23 @@ fn Navigator.best_heading(self, doubt: Int) -> Compass? {
   }
 
   best
+}
+
+// These two are `observe` and `steer` for claims, which can't make a call that edits.
+pub fn Navigator.having_seen(self, glimpse: Glimpse?) -> Navigator uses nothing {
+  var next = copy self
+  if glimpse is some(seen) { _ = next.observe(seen) }
+  next
+}
+
+pub fn Navigator.having_steered(self, watch: Int) -> (Navigator, Compass?) uses nothing {
+  var next = copy self
+  heading = next.steer(watch)
+  (next, heading)
+}
+
+// Replays a night ashore, from nothing but the lookout's word in each watch.
+pub spec fn Navigator.after_watches(self, glimpses: [Glimpse?]) -> Navigator {
+  latest = glimpses.last() else return self
+  @after_watches(glimpses[..glimpses.size - 1]).having_seen(latest).having_steered(glimpses.size).0
 }

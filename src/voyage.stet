@@ -73,6 +73,8 @@ pub fn Voyage.sightings(self) -> List<Sighting> { @log.filter_map(watch => watch
 pub fn sail(ship: Ship, chart: Chart, lights: [Light], weather: Weather, edit rng: Rng) -> Voyage {
   claim every watch in result.log { is_fair(watch, lights, weather.fog) }
   claim if result.outcome is :ran_aground { result.log.any(watch => watch.has_mistake()) }
+  claim result.ship == ship and result.chart_edition == chart.edition
+  claim is_steered_by(chart, ship, result.log)
 
   var navigator = Navigator(chart, ship.bound_for, ship.temper, ship.reckoning)
   var position = ship.start, log = List<Watch>(), outcome = Outcome.waited_offshore
@@ -80,6 +82,9 @@ pub fn sail(ship: Ship, chart: Chart, lights: [Light], weather: Weather, edit rn
     invariant every earlier in log { is_fair(earlier, lights, weather.fog) }
     invariant log.any(earlier => earlier.has_mistake())
       or is_within(position, navigator.reckoning, navigator.doubt)
+    invariant log.size == watch - 1
+    invariant navigator == navigator_ashore(chart, ship, log)
+    invariant is_steered_by(chart, ship, log)
 
     var sighting: Sighting? = none
     if weather.fog.look_out(lights, position, edit rng) is some((light, glimpse)) {
@@ -124,4 +129,27 @@ spec fn is_fair(watch: Watch, lights: [Light], fog: Fog) -> Bool {
 
 spec fn is_within(a: Point, b: Point, moves: Int) -> Bool {
   -moves <= a.x - b.x <= moves and -moves <= a.y - b.y <= moves
+}
+
+// The spec's rule: in every watch, someone ashore who had the same chart, and was told only the
+// glimpses so far, would come to the same reading, the same reckoning and the same heading.
+spec fn is_steered_by(chart: Chart, ship: Ship, log: [Watch]) -> Bool {
+  watch = log.last() else return true
+  earlier = log[..log.size - 1]
+  ashore = navigator_ashore(chart, ship, earlier)
+  informed = ashore.having_seen(watch.sighting?.glimpse)
+  is_steered_by(chart, ship, earlier)
+    and (if watch.sighting is some(seen) {
+      ashore.should_read(seen.glimpse, seen.reading)
+    } else {
+      true
+    })
+    and watch.reckoning == informed.reckoning
+    and watch.heading == informed.having_steered(log.size).1
+}
+
+// This navigator isn't told where the ship started, or which towers it saw.
+spec fn navigator_ashore(chart: Chart, ship: Ship, log: [Watch]) -> Navigator {
+  Navigator(chart, ship.bound_for, ship.temper, ship.reckoning)
+    .after_watches(log.map(watch => watch.sighting?.glimpse))
 }
