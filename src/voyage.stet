@@ -75,6 +75,8 @@ pub fn sail(ship: Ship, chart: Chart, lights: [Light], weather: Weather, edit rn
   claim if result.outcome is :ran_aground { result.log.any(watch => watch.has_mistake()) }
   claim result.ship == ship and result.chart_edition == chart.edition
   claim is_steered_by(chart, ship, result.log)
+  claim follows_headings(ship.start, result.log, result.end, weather.tide)
+  claim result.has_true_outcome()
 
   var navigator = Navigator(chart, ship.bound_for, ship.temper, ship.reckoning)
   var position = ship.start, log = List<Watch>(), outcome = Outcome.waited_offshore
@@ -85,6 +87,9 @@ pub fn sail(ship: Ship, chart: Chart, lights: [Light], weather: Weather, edit rn
     invariant log.size == watch - 1
     invariant navigator == navigator_ashore(chart, ship, log)
     invariant is_steered_by(chart, ship, log)
+    invariant follows_headings(ship.start, log, position, weather.tide)
+    invariant outcome is :waited_offshore
+    invariant position == ship.start or outcome_at(position, ship.bound_for) is :waited_offshore
 
     var sighting: Sighting? = none
     if weather.fog.look_out(lights, position, edit rng) is some((light, glimpse)) {
@@ -152,4 +157,28 @@ spec fn is_steered_by(chart: Chart, ship: Ship, log: [Watch]) -> Bool {
 spec fn navigator_ashore(chart: Chart, ship: Ship, log: [Watch]) -> Navigator {
   Navigator(chart, ship.bound_for, ship.temper, ship.reckoning)
     .after_watches(log.map(watch => watch.sighting?.glimpse))
+}
+
+// Nothing moves the ship but the logged headings and, every second watch under way, the tide.
+spec fn follows_headings(start: Point, log: [Watch], end: Point, tide: Compass) -> Bool {
+  watch = log.last() else return end == start
+  if not follows_headings(start, log[..log.size - 1], watch.position, tide) { return false }
+  heading = watch.heading else return end == watch.position
+  steered_to = watch.position.plus(heading.step())
+  is_carried = log.size % 2 == 0 and home.ground(steered_to) is :sea
+  end == if is_carried { steered_to.plus(tide.step()) } else { steered_to }
+}
+
+// The outcome agrees with where the ship ended, and one that waited did so until dawn.
+spec fn Voyage.has_true_outcome(self) -> Bool {
+  by_place = outcome_at(@end, @ship.bound_for)
+  match @outcome {
+    :arrived | :ran_aground => @outcome == by_place
+    :waited_offshore => @log.size == 36 and (@outcome == by_place or @end == @ship.start)
+  }
+}
+
+spec fn outcome_at(place: Point, harbor: Harbor) -> Outcome {
+  if home.ground(place) is not :sea { return :ran_aground }
+  if is_within(place, harbor.place(), 1) { :arrived } else { :waited_offshore }
 }

@@ -114,3 +114,10 @@ test "the tide never lifts a ship over a rock" {
     }
   }
 }
+
+// `sail` only looks for rocks and pilots once a ship has moved.
+test "a ship starts on open water, well off its harbor" (seed: Int, harbor: Harbor) {
+  var rng = random.new(seed)
+  start = Ship.draw("Tern", harbor, edit rng).start
+  expect home.has_sea_room(start, 3) and start.moves_to(harbor.place()) >= 10
+}
