@@ -51,6 +51,7 @@ pub fn State.lights(self) -> List<Light> {
 // The chart that a ship took with it if it left port on the evening of `day`.
 pub fn State.chart_on(self, day: Int) -> Chart {
   claim result.issued_on_day <= day or result.lights.is_empty()
+  claim @is_current_on(day, result)
 
   for row in @charts.all().reversed() {
     issued = row.value()
@@ -58,6 +59,23 @@ pub fn State.chart_on(self, day: Int) -> Chart {
   }
 
   chart.old_survey()
+}
+
+// Whether this is the last edition that was issued by `day`, or the old survey if there was none.
+spec fn State.is_current_on(self, day: Int, carried: Chart) -> Bool {
+  if every edition: Int { not @was_issued_by(edition, day) } {
+    return carried.edition == 0 and carried.lights.is_empty()
+  }
+
+  any edition: Int {
+    @charts.row(edition) == some(carried) and @was_issued_by(edition, day) and every later: Int {
+      if later > edition { not @was_issued_by(later, day) }
+    }
+  }
+}
+
+spec fn State.was_issued_by(self, edition: Int, day: Int) -> Bool {
+  @charts.row(edition) is some(issued) and issued.issued_on_day <= day
 }
 
 pub fn State.latest_chart(self) -> Chart { @chart_on(@day) }
