@@ -98,6 +98,10 @@ pub fn Works.lamp_reach(self) -> Int {
 
 // A tower is lit once it has a lamp and a pattern.
 pub fn Works.light(self, site: Site) -> Light? {
+  claim every light: Light {
+    (result == some(light)) == (light.site == site and @earns(light))
+  }
+
   if @lamps == 0 { return none }
   Light {
     site,
@@ -106,4 +110,15 @@ pub fn Works.light(self, site: Site) -> Light? {
     colored_range: min(@horizon(site), @lamp_reach() * 2 / 3),
     sectors: @sectors,
   }
+}
+
+// Whether this is the light that README.md promises for these works, at the light's site.
+pub spec fn Works.earns(self, light: Light) -> Bool {
+  horizon = 3 + light.site.cliff + 2 * @storeys
+  reach = 6 + 3 * (@lamps - 1)
+  @lamps > 0
+    and @pattern == some(light.pattern)
+    and @sectors == light.sectors
+    and light.range == min(horizon, reach)
+    and light.colored_range == min(horizon, reach - reach / 3)
 }

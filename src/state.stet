@@ -45,7 +45,16 @@ pub const database = saved_state.Database<State>.new()
 pub fn State.tower(self, site: Site) -> Tower { @towers.get(site.name) else Tower {} }
 
 pub fn State.lights(self) -> List<Light> {
+  claim @shows(result)
+
   Site.all.filter_map(site => @tower(site).works.light(site))
+}
+
+// Whether these are all of the lights that the towers' works have earned, and no others.
+spec fn State.shows(self, lights: [Light]) -> Bool {
+  every light: Light {
+    lights.has(light) == (@towers.row(light.site.name) is some(tower) and tower.works.earns(light))
+  }
 }
 
 // The chart that a ship took with it if it left port on the evening of `day`.
@@ -164,6 +173,19 @@ pub State is saved_state.Stored {
     kept_issued_today =
       tx.keeps_rule("only the harbor master issues a chart, and never backdates it", issued_today)
     proved require kept_issued_today
+
+    true_charts = charts.all_changes(before.charts, (edition, was, now) => match (was, now) {
+      (none, some(issued)) => issued.lights == before.lights()
+        and issued.edition == edition
+        and edition == before.latest_chart().edition + 1
+      else => true
+    })
+
+    kept_true_charts = tx.keeps_rule(
+      "a new chart is the next edition, and shows the lights as they are",
+      true_charts,
+    )
+    proved require kept_true_charts
 
     kept_nights = tx.keeps_rule(
       "a reported night never changes",

@@ -100,6 +100,21 @@ test "only the harbor master issues a chart, and never backdates it" {
   expect not is_allowed("ann", state => state.charts.put(2, blank_chart(2, 1)))
 }
 
+test "a new chart is the next edition, and shows the lights as they are" {
+  before = with_one_light()
+  right = Chart { edition: 1, issued_on_day: 1, lights: before.lights() }
+  expect broken_rule(before, "master", state => state.charts.put(1, right)) is none
+
+  (edition, wrong) = each(
+    (1, blank_chart(1, 1)),
+    (1, Chart { ..right, lights: [Light { ..right.lights[0], range: 15 }] }),
+    (1, Chart { ..right, edition: 2 }),
+    (2, Chart { ..right, edition: 2 }),
+  )
+  expect broken_rule(before, "master", state => state.charts.put(edition, wrong))
+    == "a new chart is the next edition, and shows the lights as they are"
+}
+
 test "a ship takes the last chart that was issued by the day it sailed" {
   var state = State {}
   for at, day in [2, 2, 5] { state.charts.put(at + 1, blank_chart(at + 1, day)) }
