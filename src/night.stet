@@ -34,6 +34,11 @@ pub fn simulate_night(
   perfect_nights_before: Int,
   chart_from: fn(Int) -> Chart,
 ) -> Night {
+  claim result.lights == lights and result.voyages.size == 12
+  claim every voyage in result.voyages {
+    voyage.keeps_the_rules(chart_from(voyage.ship.vessel.days_at_sea), lights, result.weather)
+  }
+
   var rng = random.new(seed), voyages = List<Voyage>()
   weather = Weather.draw(edit rng)
   for at, name in rng.sample(ship_names, ships_per_harbor * Harbor.all.size) {

@@ -34,8 +34,10 @@ pub type State {
   // By the site's name. A tower that nobody has ever adopted has no row.
   pub towers: store.Table<Text, Tower, store.InMemory, TowerIndexes> = store.Table(),
   pub charts: store.Table<Int, Chart> = store.Table(),  // by edition, from 1
-  pub nights: store.Table<Int, Night> = store.Table(),  // by the day that each one ended
-  pub day: Int = 1,
+
+  // Only `pass_night` writes these two, so its claims cover every night that's stored.
+  pub readonly nights: store.Table<Int, Night> = store.Table(),  // by the day that each one ended
+  pub readonly day: Int = 1,
 }
 
 pub State is store.Tables
@@ -91,6 +93,12 @@ pub fn State.latest_chart(self) -> Chart { @chart_on(@day) }
 
 // Sails tonight's ships, and begins the next day with its hours of work.
 pub fn State.pass_night(edit self, seed: Int) -> Night {
+  claim (old self).could_end_in(result)
+  claim @nights.row(old @day) == some(result) and @day == old @day + 1
+  claim every name: Text {
+    @towers.row(name) == (old @towers).row(name).map(tower => Tower { ..tower, hours_left: 6 })
+  }
+
   perfect_nights = @nights.get(@day - 1)?.perfect_nights_in_a_row else 0
   tonight = simulate_night(seed, @lights(), perfect_nights, days_ago => @chart_on(@day - days_ago))
   @nights.insert(@day, tonight)
@@ -100,6 +108,15 @@ pub fn State.pass_night(edit self, seed: Int) -> Night {
   }
 
   tonight
+}
+
+// Whether this night had the lights that the towers show now, and twelve ships that sailed by the
+// rules past just those lights, each with the chart that was current when it left port.
+spec fn State.could_end_in(self, night: Night) -> Bool {
+  @shows(night.lights) and night.voyages.size == 12 and every voyage in night.voyages {
+    carried = @chart_on(@day - voyage.ship.vessel.days_at_sea)
+    voyage.keeps_the_rules(carried, night.lights, night.weather)
+  }
 }
 
 // Frees a removed member's tower. The library calls it as that member.
@@ -198,5 +215,15 @@ pub State is saved_state.Stored {
     kept_next_day =
       tx.keeps_rule("a new day only comes after a night", day == before.day or is_next_day)
     proved require kept_next_day
+
+    true_nights = nights.all_changes(before.nights, (number, was, now) => match (was, now) {
+      (none, some(night)) =>
+        number == before.day and day != before.day and night.lights == before.lights()
+      else => true
+    })
+
+    kept_true_nights =
+      tx.keeps_rule("a new night ends today, and has the lights as they stood", true_nights)
+    proved require kept_true_nights
   }
 }

@@ -126,6 +126,24 @@ test "a new day only comes after a night" {
   expect not is_allowed("master", state => state.day = each(0, 2))
 }
 
+test "a new night ends today, and has the lights as they stood" {
+  before = with_one_light()
+  right = before.lights()
+  (number, next_day, lights) = each(
+    (1, 2, List<Light>()),
+    (1, 2, right.map(light => Light { ..light, range: 15 })),
+    (1, 2, right + [Light { ..right[0], site: :far_ness }]),
+    (1, 1, right),
+    (2, 1, right),
+  )
+  rule = broken_rule(before, "master", state => {
+    state.nights.put(number, simulate_night(1, lights, 0, _ => chart.old_survey()))
+    state.day = next_day
+  })
+
+  expect rule == "a new night ends today, and has the lights as they stood"
+}
+
 test "a reported night never changes" {
   var before = State {}
   var rewritten = before.pass_night(1)

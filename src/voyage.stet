@@ -71,12 +71,7 @@ pub data Voyage { ship: Ship, chart_edition: Int, log: List<Watch>, end: Point, 
 pub fn Voyage.sightings(self) -> List<Sighting> { @log.filter_map(watch => watch.sighting) }
 
 pub fn sail(ship: Ship, chart: Chart, lights: [Light], weather: Weather, edit rng: Rng) -> Voyage {
-  claim every watch in result.log { is_fair(watch, lights, weather.fog) }
-  claim if result.outcome is :ran_aground { result.log.any(watch => watch.has_mistake()) }
-  claim result.ship == ship and result.chart_edition == chart.edition
-  claim is_steered_by(chart, ship, result.log)
-  claim follows_headings(ship.start, result.log, result.end, weather.tide)
-  claim result.has_true_outcome()
+  claim result.ship == ship and result.keeps_the_rules(chart, lights, weather)
 
   var navigator = Navigator(chart, ship.bound_for, ship.temper, ship.reckoning)
   var position = ship.start, log = List<Watch>(), outcome = Outcome.waited_offshore
@@ -98,7 +93,13 @@ pub fn sail(ship: Ship, chart: Chart, lights: [Light], weather: Weather, edit rn
 
     reckoning = navigator.reckoning
     heading = navigator.steer(watch)
+    spec so_far = log
     log.push(Watch { position, sighting, reckoning, heading })
+
+    // The new line leaves the earlier ones alone, so the replay only has one more watch to follow.
+    prove log[..log.size - 1] == so_far
+    prove is_decided_by(navigator_ashore(chart, ship, so_far), watch, log[log.size - 1])
+    prove is_steered_by(chart, ship, log)
 
     position = position.plus((heading else continue).step())
     if is_tide_watch(watch) and home.ground(position) is :sea {
@@ -117,6 +118,17 @@ pub fn sail(ship: Ship, chart: Chart, lights: [Light], weather: Weather, edit rn
   }
 
   Voyage { ship, chart_edition: chart.edition, log, end: position, outcome }
+}
+
+// All that's claimed of a voyage that was sailed with this chart, past these lights.
+pub spec fn Voyage.keeps_the_rules(self, chart: Chart, lights: [Light], weather: Weather) -> Bool {
+  opaque
+  (every watch in @log { is_fair(watch, lights, weather.fog) })
+    and @chart_edition == chart.edition
+    and is_steered_by(chart, @ship, @log)
+    and follows_headings(@ship.start, @log, @end, weather.tide)
+    and @has_true_outcome()
+    and (@outcome is not :ran_aground or @log.any(watch => watch.has_mistake()))
 }
 
 // Whatever was seen in this watch was lit, in range, and not behind land, and the glimpse is
@@ -141,16 +153,18 @@ spec fn is_within(a: Point, b: Point, moves: Int) -> Bool {
 spec fn is_steered_by(chart: Chart, ship: Ship, log: [Watch]) -> Bool {
   watch = log.last() else return true
   earlier = log[..log.size - 1]
-  ashore = navigator_ashore(chart, ship, earlier)
-  informed = ashore.having_seen(watch.sighting?.glimpse)
   is_steered_by(chart, ship, earlier)
-    and (if watch.sighting is some(seen) {
-      ashore.should_read(seen.glimpse, seen.reading)
-    } else {
-      true
-    })
-    and watch.reckoning == informed.reckoning
-    and watch.heading == informed.having_steered(log.size).1
+    and is_decided_by(navigator_ashore(chart, ship, earlier), log.size, watch)
+}
+
+spec fn is_decided_by(navigator: Navigator, number: Int, watch: Watch) -> Bool {
+  opaque
+  if watch.sighting is some(seen) and not navigator.should_read(seen.glimpse, seen.reading) {
+    return false
+  }
+
+  informed = navigator.having_seen(watch.sighting?.glimpse)
+  watch.reckoning == informed.reckoning and watch.heading == informed.having_steered(number).1
 }
 
 // This navigator isn't told where the ship started, or which towers it saw.
