@@ -21,6 +21,10 @@ pub data Summary is Json {
 }
 
 pub fn summary(number: Int, night: Night) -> Summary {
+  claim result.arrived == night.voyages.count(voyage => voyage.outcome is :arrived)
+    and result.waited_offshore == night.voyages.count(voyage => voyage.outcome is :waited_offshore)
+    and result.ran_aground == night.voyages.count(voyage => voyage.outcome is :ran_aground)
+
   Summary {
     night: number,
     weather: night.weather,
@@ -38,6 +42,9 @@ pub data NightReport is Json {
 }
 
 pub fn night_report(number: Int, night: Night) -> NightReport {
+  claim result.ships.size == night.voyages.size
+  claim every at in 0..night.voyages.size { result.ships[at].tells_of(at + 1, night.voyages[at]) }
+
   var ships = List<ShipReport>()
   for at, voyage in night.voyages { ships.push(ship_report(at + 1, voyage)) }
   sightings = night.voyages.flat_map(voyage => voyage.sightings())
@@ -63,7 +70,26 @@ pub data ShipReport is Json {
   story: Text,
 }
 
+// The report has the ship's own chart and outcome, each mistake that it made, and none that it
+// didn't.
+spec fn ShipReport.tells_of(self, number: Int, voyage: Voyage) -> Bool {
+  @ship == number
+    and @chart_edition == voyage.chart_edition
+    and @outcome == voyage.outcome
+    and every mistake: Mistake { @mistakes.has(mistake) == was_made(mistake, voyage) }
+}
+
+spec fn was_made(mistake: Mistake, voyage: Voyage) -> Bool {
+  any watch in voyage.log { watch.sighting is some(seen) and was_made_at(mistake, seen) }
+}
+
+spec fn was_made_at(mistake: Mistake, seen: Sighting) -> Bool {
+  seen.light == mistake.saw and seen.was_taken_for_another(mistake.took_it_for)
+}
+
 fn ship_report(number: Int, voyage: Voyage) -> ShipReport {
+  claim result.tells_of(number, voyage)
+
   ShipReport {
     ship: number,
     name: voyage.ship.name,
@@ -79,8 +105,15 @@ fn ship_report(number: Int, voyage: Voyage) -> ShipReport {
 }
 
 fn mistakes(voyage: Voyage) -> List<Mistake> {
+  claim every mistake: Mistake { result.has(mistake) == was_made(mistake, voyage) }
+
   var found = List<Mistake>()
-  for sighting in voyage.sightings() {
+  sightings = voyage.sightings()
+  for at, sighting in sightings {
+    invariant every mistake: Mistake {
+      found.has(mistake) == any seen in sightings[..at] { was_made_at(mistake, seen) }
+    }
+
     found.push_unique(Mistake {
       saw: sighting.light,
       took_it_for: sighting.mistaken_for() else continue,

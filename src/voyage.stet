@@ -52,8 +52,14 @@ pub data Sighting { light: Site, glimpse: Glimpse, reading: Reading }
 
 // The other light that this one was taken for, if it was mistaken.
 pub fn Sighting.mistaken_for(self) -> Site? {
+  claim every other: Site { (result == some(other)) == @was_taken_for_another(other) }
+
   site = try @reading.taken_for()
   if site == @light { none } else { site }
+}
+
+pub spec fn Sighting.was_taken_for_another(self, other: Site) -> Bool {
+  other != @light and (@reading == :recognized(other) or @reading == :guessed(other))
 }
 
 // A line of the logbook. `reckoning` is after the sighting, and both places are before the move.
@@ -68,7 +74,17 @@ pub Outcome is Json
 
 pub data Voyage { ship: Ship, chart_edition: Int, log: List<Watch>, end: Point, outcome: Outcome }
 
-pub fn Voyage.sightings(self) -> List<Sighting> { @log.filter_map(watch => watch.sighting) }
+pub fn Voyage.sightings(self) -> List<Sighting> {
+  claim every watch in @log {
+    if watch.sighting is some(seen) { result.has(seen) }
+  }
+
+  claim every seen in result {
+    any watch in @log { watch.sighting == some(seen) }
+  }
+
+  @log.filter_map(watch => watch.sighting)
+}
 
 pub fn sail(ship: Ship, chart: Chart, lights: [Light], weather: Weather, edit rng: Rng) -> Voyage {
   claim result.ship == ship and result.keeps_the_rules(chart, lights, weather)
