@@ -1,9 +1,11 @@
 // These tests run the real server on a simulated network, disk and clock.
 import json
+import random
 import tasks
 import server/access_test { Customer }
 import server/request_search
 import server/scenarios { Reply, TestClient, anonymous, as_user, day, kill, start, wait }
+import ./model
 
 fn with_server(scenario: fn()) {
   scenarios.run(
@@ -260,6 +262,102 @@ test "a guest can't change anything, or read who keeps the towers" with scenario
 
     for path in ["/charts", "/nights", "/towers/st_orrin/lamps", "/towers/st_orrin/storeys"] {
       expect anonymous().post(path, "").status() == 401
+    }
+  })
+}
+
+// Four neighbors, whose lights reach the same ships.
+const ruins: List<model.Tower> = [
+  model.Tower { site: "widows_point", place: model.Place { x: 21, y: 13 }, cliff: 2 },
+  model.Tower { site: "st_orrin", place: model.Place { x: 30, y: 16 }, cliff: 1 },
+  model.Tower { site: "cape_sorrow", place: model.Place { x: 37, y: 13 }, cliff: 2 },
+  model.Tower { site: "black_tooth", place: model.Place { x: 44, y: 17 }, cliff: 0 },
+]
+
+fn draw_job(edit rng: random.Rng) -> model.Job {
+  match rng.below(6) {
+    0 | 1 => :storey
+    2 | 3 => :lamp
+    4 => :pattern(["*--", "-*-", "**--", "-*-**--"][rng.below(4)])
+    else => :seaward(["white", "red", "green", "dark"][rng.below(4)])
+  }
+}
+
+fn send_job(keeper: TestClient, site: Str, job: model.Job) -> Reply {
+  match job {
+    :storey => keeper.post("/towers/{site}/storeys", "")
+    :lamp => keeper.post("/towers/{site}/lamps", "")
+    :pattern(beats) => set_pattern(keeper, site, beats)
+    :seaward(color) => {
+      sectors = json.object().put("sw", color).put("s", color).put("se", color).finish()
+      keeper.put("/towers/{site}/sectors", sectors)
+    }
+  }
+}
+
+fn tower_at(among: [model.Tower], site: Str) -> model.Tower {
+  among.first_where(tower => tower.site == site) else panic("nobody has worked on that tower")
+}
+
+// Each sighting has to come from the towers as they stand, and be read by the ship's own chart.
+fn expect_true_sightings(
+  logbook: model.Logbook,
+  fog: model.Fog,
+  standing: [model.Tower],
+  charted: [model.Tower],
+) {
+  for watch in logbook.watches {
+    sighting = watch.sighting else continue
+    source = tower_at(standing, sighting.light)
+    (east, south) = (watch.position.x - source.place.x, watch.position.y - source.place.y)
+    expect source.could_give(sighting, east, south, fog) and sighting.fragment.size == fog.beats
+
+    for site in sighting.considered {
+      candidate = tower_at(charted, site)
+      expect candidate.could_give(sighting, east, south, :haze)
+      if sighting.verdict != "unsure" {
+        expect watch.reckoning
+          == model.Place { x: candidate.place.x + east, y: candidate.place.y + south }
+      }
+    }
+  }
+}
+
+test "ten days of drawn work, charts and nights agree with a plain model" (seed: Int)
+    with scenarios {
+  with_server(() => {
+    (master, keepers) = (log_in("master"), ["ann", "bo", "cy", "di"].map(name => sign_up(name)))
+    for at, ruin in ruins { expect adopt(keepers[at], ruin.site).status() == 200 }
+
+    var rng = random.new(seed), standing = copy ruins, issue_days = List<Int>()
+    var editions: List<List<model.Tower>> = [ruins]
+    for today in 1..=10 {
+      for _ in 0..12 {
+        (at, job) = (rng.below(4), draw_job(edit rng))
+        status = send_job(keepers[at], ruins[at].site, job).status()
+        expect status == if standing[at].work(job) { 200 } else { 409 }
+        expect master.get("/towers/{ruins[at].site}").int_at("hours_left")
+          == standing[at].hours_left
+
+        // Charts are issued between jobs, so a day may have several, and its last may be out of
+        // date.
+        if rng.below(12) == 0 and master.get("/charts").int_at("out_of_date.size") > 0 {
+          expect master.post("/charts", "").int_at("edition") == editions.size
+          editions.push(standing)
+          issue_days.push(today)
+        }
+      }
+
+      night = master.post("/nights", "")
+      air = model.Fog.from_name(night.text_at("weather.fog")) else panic("not a fog")
+      for edit tower in standing { tower.hours_left = 6 }
+      for ship in 1..=12 {
+        logbook = json.decode<model.Logbook>(master.get("/nights/{today}/ships/{ship}").body)
+        vessel = model.Vessel.from_name(logbook.ship.vessel) else panic("not a vessel")
+        edition = issue_days.count(issued => issued <= today - vessel.days_at_sea)
+        expect logbook.ship.chart_edition == edition
+        expect_true_sightings(logbook, air, standing, editions[edition])
+      }
     }
   })
 }

@@ -1,0 +1,86 @@
+// A plain version of the game, written from README.md, that main.tests compares the server with. It
+// imports none of the server's code, so that one slip can't change both.
+
+import json { Json }
+
+pub data Place is Json { x: Int, y: Int }
+
+// The tower shows `seaward` to the southwest, south and southeast, and white elsewhere.
+pub data Tower {
+  site: Text,
+  place: Place,
+  cliff: Int,
+  storeys: Int = 0,
+  lamps: Int = 0,
+  pattern: Text = "",
+  seaward: Text = "white",
+  hours_left: Int = 6,
+}
+
+pub type Job = storey | lamp | pattern(Text) | seaward(Text)
+
+// Returns false if the job is refused.
+pub fn Tower.work(edit self, job: Job) -> Bool {
+  var next = copy self
+  match job {
+    :storey => {
+      next.storeys += 1
+      next.hours_left -= next.storeys + 1
+    }
+    :lamp => {
+      next.lamps += 1
+      next.hours_left -= next.lamps + 1
+    }
+    :pattern(beats) => if beats.size != @pattern.size or not @pattern.repeat(2).contains(beats) {
+      next.pattern = beats
+      next.hours_left -= 1
+    }
+    :seaward(color) => if color != @seaward {
+      next.seaward = color
+      next.hours_left -= 2
+    }
+  }
+
+  if next.hours_left < 0 or next.storeys > 5 or next.lamps > 5 { return false }
+  self = next
+  true
+}
+
+// What a logbook's JSON says, as a client reads it.
+pub data Logbook is Json { ship: Ship, watches: List<Watch> }
+pub data Ship { vessel: Text, chart_edition: Int }
+pub data Watch { position: Place, reckoning: Place, sighting: Sighting? }
+
+pub data Sighting {
+  light: Text,
+  color: Text,
+  fragment: Text,
+  verdict: Text,
+  considered: List<Text>,
+}
+
+pub table Fog | visibility: Int | beats: Int {
+  haze        | 100             | 8
+  mist        | 90              | 6
+  fog         | 80              | 5
+  thick_fog   | 70              | 4
+}
+
+pub table Vessel | days_at_sea: Int {
+  smack          | 0
+  coaster        | 1
+  barque         | 3
+}
+
+// Whether this tower could give the sighting to a ship that's so many miles east and south of it.
+pub fn Tower.could_give(self, sighting: Sighting, east: Int, south: Int, fog: Fog) -> Bool {
+  is_seaward = F64(east).atan2(F64(south)).to_degrees().abs() < 67.5
+  color: Text = if is_seaward { @seaward } else { "white" }
+  reach = if color == "white" { 3 * (@lamps + 1) } else { 2 * (@lamps + 1) }
+  range = min(reach, 3 + @cliff + 2 * @storeys)
+  @lamps > 0
+    and color != "dark"
+    and color == sighting.color
+    and @pattern.repeat(5).contains(sighting.fragment)
+    and 100.0 * F64(east * east + south * south).sqrt() <= F64(range * fog.visibility)
+}
