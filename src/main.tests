@@ -51,6 +51,59 @@ test "when two supporters adopt the same tower at once, only one gets it" with s
   })
 }
 
+test "a supporter who adopts two towers at once gets only one" with scenarios {
+  with_server(() => {
+    ann = sign_up("ann")
+    wanted: List<Text> = ["st_orrin", "far_ness"]
+    statuses = simulate(only: [], () => tasks.map(wanted, site => adopt(ann, site).status()))
+    expect statuses.sorted() == [200, 409]
+  })
+}
+
+test "a tower that's adopted as the account is deleted ends up free" with scenarios {
+  with_server(() => {
+    ann = sign_up("ann")
+    statuses = simulate(only: [], () => tasks.map_index(2, at => {
+      if at == 0 { ann.delete("/me").status() } else { adopt(ann, "st_orrin").status() }
+    }))
+
+    expect statuses == [204, 200] or statuses == [204, 401]
+    wait(1m)
+    expect adopt(sign_up("bo"), "st_orrin").status() == 200
+  })
+}
+
+test "neither an old token nor a new account of the same name can work on a tower" with scenarios {
+  with_server(() => {
+    ann = light_up("ann", "st_orrin", "*--")
+    expect ann.post("/logout", "").status() == 204
+    expect set_pattern(ann, "st_orrin", "*-").status() == 401
+
+    expect log_in("ann").delete("/me").status() == 204
+    wait(1m)
+    expect refusal(set_pattern(sign_up("ann"), "st_orrin", "*-")) == "403 not_your_tower"
+  })
+}
+
+test "a tower goes on shining without a keeper" with scenarios {
+  with_server(() => {
+    (ann, master) = (light_up("ann", "st_orrin", "*--"), log_in("master"))
+    freed = if each(true, false) {
+      ann.delete("/me")
+    } else {
+      master.delete("/towers/st_orrin/keeper")
+    }
+
+    expect freed.status() == 204
+    wait(1m)
+
+    tower = master.get("/towers/st_orrin")
+    expect tower.json_at("keeper") == "null" and tower.int_at("hours_left") == 1
+    expect master.post("/nights", "").status() == 201
+    expect master.get("/nights/1").text_at("lights.0.site") == "st_orrin"
+  })
+}
+
 test "a deleted account's tower is free again" with scenarios {
   with_server(() => {
     (ann, bo) = (sign_up("ann"), sign_up("bo"))
@@ -182,6 +235,45 @@ test "night falls at midnight or when the harbor master calls it, and brings a n
     newest = ann.get("/nights?limit=1")
     expect newest.int_at("nights.0.night") == 2
     expect ann.get("/nights?from={newest.text_at("next")}").int_at("nights.0.night") == 1
+  })
+}
+
+test "if the server was down over several midnights, just one night falls" with scenarios {
+  with_server(() => {
+    ann = light_up("ann", "st_orrin", "*--")
+    wait(1m)
+    kill()
+    wait(day * 3)
+    start([])
+    wait(1m)
+    expect ann.get("/nights").int_at("nights.size") == 1
+
+    kill()
+    start([])
+    wait(1m)
+    expect ann.get("/nights").int_at("nights.size") == 1
+  })
+}
+
+test "a job, a chart and a night that are sent at once happen in some order" with scenarios {
+  with_server(() => {
+    (ann, master) = (sign_up("ann"), log_in("master"))
+    expect adopt(ann, "st_orrin").status() == 200
+    expect set_pattern(ann, "st_orrin", "*-").status() == 200
+    calls = [(ann, "/towers/st_orrin/lamps"), (master, "/charts"), (master, "/nights")]
+    replies = simulate(only: [], () => tasks.map(calls, ((client, path)) => client.post(path, "")))
+    expect replies[0].status() == 200 and replies[2].status() == 201
+
+    // Either the lamp shone that night, or it came out of the next day's hours.
+    has_shone = ann.get("/nights/1").int_at("lights.size") == 1
+    expect ann.get("/towers/st_orrin").int_at("hours_left") == if has_shone { 6 } else { 4 }
+
+    if replies[1].status() == 201 {
+      expect replies[1].int_at("lights.size") == 1
+      expect has_shone or replies[1].int_at("issued_on_day") == 2
+    } else {
+      expect refusal(replies[1]) == "409 nothing_new"
+    }
   })
 }
 
