@@ -68,6 +68,20 @@ fn with_one_light() -> State {
   state
 }
 
+test "hours only come back with a night, and no work is slipped in with one" {
+  before = with_one_light()
+  rested = Tower { ..before.tower(:gull_ness), hours_left: 6 }
+  expect broken_rule(before, "ann", state => state.towers.put("gull_ness", rested))
+    == "all work comes out of the day's hours"
+
+  rule = broken_rule(before, "ann", state => {
+    _ = state.pass_night(1)
+    state.towers.put("gull_ness", Tower { ..rested, works: Works { ..half_built, lamps: 3 } })
+  })
+
+  expect rule == "all work comes out of the day's hours"
+}
+
 test "nothing that's built is taken down, even if the hours add up" {
   (works, hours_left) = each(
     (Works { ..half_built, storeys: 1 }, 3),
