@@ -116,6 +116,11 @@ pub fn sail(ship: Ship, chart: Chart, lights: [Light], weather: Weather, edit rn
     prove log[..log.size - 1] == so_far
     prove is_decided_by(navigator_ashore(chart, ship, so_far), watch, log[log.size - 1])
     prove is_steered_by(chart, ship, log)
+    prove follows_headings(ship.start, log[..log.size - 1], position, weather.tide)
+    prove every earlier in log { is_fair(earlier, lights, weather.fog) }
+    prove log.any(it => it.has_mistake())
+      == (so_far.any(it => it.has_mistake()) or log[log.size - 1].has_mistake())
+    prove navigator == navigator_ashore(chart, ship, log)
 
     position = position.plus((heading else continue).step())
     if is_tide_watch(watch) and home.ground(position) is :sea {
@@ -133,6 +138,8 @@ pub fn sail(ship: Ship, chart: Chart, lights: [Light], weather: Weather, edit rn
     }
   }
 
+  prove follows_headings(ship.start, log, position, weather.tide)
+  prove if outcome is :ran_aground { log.any(it => it.has_mistake()) }
   Voyage { ship, chart_edition: chart.edition, log, end: position, outcome }
 }
 
@@ -150,6 +157,7 @@ pub spec fn Voyage.keeps_the_rules(self, chart: Chart, lights: [Light], weather:
 // Whatever was seen in this watch was lit, in range, and not behind land, and the glimpse is
 // what tonight's fog let through of it to where the ship really was.
 spec fn is_fair(watch: Watch, lights: [Light], fog: Fog) -> Bool {
+  opaque
   if watch.sighting is some(sighting) {
     is_within_reach(lights, sighting.light, watch.position)
       and sighting.glimpse.offset.x == watch.position.x - sighting.light.x
