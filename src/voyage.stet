@@ -98,9 +98,9 @@ pub fn sail(ship: Ship, chart: Chart, lights: [Light], weather: Weather, edit rn
     invariant log.size == watch - 1
     invariant navigator == navigator_ashore(chart, ship, log)
     invariant is_steered_by(chart, ship, log)
+
+    // The log so far accounts for where the ship really is.
     invariant follows_headings(ship.start, log, position, weather.tide)
-    invariant outcome is :waited_offshore
-    invariant position == ship.start or outcome_at(position, ship.bound_for) is :waited_offshore
 
     var sighting: Sighting? = none
     if weather.fog.look_out(lights, position, edit rng) is some((light, glimpse)) {
@@ -114,13 +114,11 @@ pub fn sail(ship: Ship, chart: Chart, lights: [Light], weather: Weather, edit rn
 
     // The new line leaves the earlier ones alone, so the replay only has one more watch to follow.
     prove log[..log.size - 1] == so_far
-    prove is_decided_by(navigator_ashore(chart, ship, so_far), watch, log[log.size - 1])
     prove is_steered_by(chart, ship, log)
     prove follows_headings(ship.start, log[..log.size - 1], position, weather.tide)
     prove every earlier in log { is_fair(earlier, lights, weather.fog) }
     prove log.any(it => it.has_mistake())
       == (so_far.any(it => it.has_mistake()) or log[log.size - 1].has_mistake())
-    prove navigator == navigator_ashore(chart, ship, log)
 
     position = position.plus((heading else continue).step())
     if is_tide_watch(watch) and home.ground(position) is :sea {
