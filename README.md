@@ -73,26 +73,61 @@ Send an `idempotency-key` header with a write to make it safe to retry.
 
 ## What's proved
 
+Each line says where its proof stops. The proofs cover calls that return, so they don't rule out a
+panic, and those about stored data trust the library's store and sign-in.
+
+**Ships**
+- A ship steers only by what it saw and the chart it sailed with. In every watch, its reading,
+  reckoning and heading are those of a navigator ashore, who has the same chart, harbor, temper and
+  reckoning at dusk, and is told only the glimpses so far. Nothing moves it but those headings and the
+  tide. That the headings lead to harbor is only tested.
+- A ship carries the last chart that was issued by the day it left port, and the old survey only if
+  there was none. How many days ago each kind of vessel left is only tested.
+- A navigator considers just the charted lights that would show the glimpse's color and beats, for a
+  glimpse of any length, to a ship on open water within ten moves of the reckoning. One such light is
+  recognized. Of several, a careful navigator takes none, and a bold one takes one that agrees best
+  with the reckoning.
+- No ship runs aground unless it mistook one light for another. A ship that arrived ended beside its
+  harbor, one that grounded ended on land or a reef, and one that waited kept all 36 watches.
+
+**Lights**
 - Beats that differ only in their starting point make the same pattern. That the pattern still
   flashes as it was written is only tested, though on every possible pattern.
-- Every sighting on a voyage is of one of that night's lights, within its range, with no land on the
-  straight line to it but the square that the tower stands on. The shorter ranges of fog and colored
-  glass, and the range that a tower's work earns, are only tested.
-- A navigator only takes a position from a light that's on the ship's chart. Whether a glimpse fits a
-  light is only tested.
-- No ship runs aground unless it mistook one light for another.
-- No route or job lets anyone but its keeper work on a tower, or anyone but its keeper or the harbor
-  master free it. All work comes out of the day's six hours, a refused job costs nothing, and a new day
-  only comes after a night.
-- An issued chart and a reported night never change, and only the harbor master issues charts.
+- Every sighting is of one of that night's lights, with no land on the straight line to it but the
+  square that the tower stands on. It's never from a dark sector, has its sector's color, and is within
+  that color's range in that night's fog. Its beats are a true piece of the pattern, as many as that
+  fog allows. Each fog's numbers, reading the map, looking up a sector by its compass point, and that
+  lookouts do catch glimpses are only tested.
+- A night is stored with just the lights that the towers had earned by that evening, with the ranges
+  in the table above. Its twelve ships sailed past those lights and no others, by all the rules above.
 
-The last two trust the library's store and sign-in, and are also checked on every change.
+**Reports**
+- A night's totals count its ships' outcomes. Its report has each ship with its own chart's edition
+  and outcome, every mistake that it made, and no others. The stories, the counts for each light, the
+  logbook's lines, and the routes that find a night and send it as JSON are only tested.
+
+**Work**
+- A job does just what was asked, at its price in hours. It's only refused for lack of room or hours,
+  and then costs nothing. A night gives every tower its six hours back, and leaves the rest of it alone.
+  That each route asks for the right job, and lets the keeper in, is only tested.
+
+**Every route and background job.** These are also checked on every change, as the server runs.
+- Nobody but its keeper works on a tower, and nobody but its keeper or the harbor master frees it.
+- All work comes out of the day's six hours, no storey or lamp is taken down, and a pattern is never
+  taken away.
+- A new day only comes after a night. A new night ends the day, and has the lights as they stood.
+- Only the harbor master issues a chart. It's the next edition, is dated today, and has the lights as
+  they are.
+- An issued chart and a reported night never change.
 
 ## What's only tested
 
-- That ships steer only by what they saw and their chart. The navigator's code is given nothing else
-  from the night, and a test repeats every heading from a logbook's glimpses and the chart. Which chart
-  each ship carries is tested too.
-- That ships do arrive, and that more work and clearer patterns bring in more of them.
-- One tower to a supporter, which is also checked on every change, and who may call a night.
-- The reports, the pictures, requests that race, and recovery from crashes and disk faults.
+Besides what's named above:
+
+- That ships do arrive, that more work and clearer patterns bring in more of them, and that a careful
+  navigator with a true chart never mistakes a light.
+- One tower to a supporter, which is also checked on every change.
+- When night falls, who may call one, who may read what, and the count of perfect nights.
+- The pictures, requests that race, and recovery from crashes and disk faults.
+- That the routes put all of this together. A test plays ten days of drawn work, charts and nights over
+  HTTP, and holds the hours, the charts carried and every sighting to a plain model in src/model.tests.
