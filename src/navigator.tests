@@ -76,6 +76,16 @@ test "a light that would put the ship on a reef is ruled out" {
   expect navigator.observe(due_north(3, "*--*")) == :recognized(:st_orrin)
 }
 
+test "a light that the chart puts behind a headland is ruled out" {
+  lights = [charted(:kettle_ness, "*----"), charted(:cape_sorrow, "*--")]
+  chart = Chart { edition: 1, issued_on_day: 1, lights }
+  var navigator = Navigator(chart, :orrinmouth, each(:bold, :careful), Point { x: 25, y: 18 })
+
+  // If this were Kettle Ness, the ship would be looking at it through Widow's Point.
+  glimpse = Glimpse { ..due_north(7, "--*-"), offset: Point { x: -3, y: 7 } }
+  expect navigator.observe(glimpse) == :recognized(:cape_sorrow)
+}
+
 test "a wrong guess is put right by a better glimpse" {
   var navigator = off_st_orrin(:bold, neighbors)
   expect navigator.observe(due_north(7, "*--*")) == :guessed(:st_orrin)
