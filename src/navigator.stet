@@ -7,7 +7,7 @@ import json { Json }
 import ./chart { Chart }
 import ./coast { home }
 import ./harbors { Harbor }
-import ./light { Color, Light }
+import ./light { can_reach, Color, Light }
 import ./pattern { Beats }
 import ./point { Compass, Point }
 import ./sites { Site }
@@ -77,12 +77,13 @@ fn Navigator.error_if(self, glimpse: Glimpse, site: Site) -> Int {
 }
 
 // By the chart, this light would show that color and those beats to a ship on open water, within
-// ten moves of the reckoning.
+// ten moves of the reckoning and with no land in the way.
 spec fn Navigator.could_be_seeing(self, charted: Light, glimpse: Glimpse) -> Bool {
   (x, y) = (charted.site.x + glimpse.offset.x, charted.site.y + glimpse.offset.y)
   charted.sends(glimpse.color, glimpse.offset, 100)
     and charted.pattern.flashes(glimpse.beats)
     and home.ground(glimpse.position_if(charted.site)) is :sea
+    and home.is_in_view(charted.site.place(), glimpse.position_if(charted.site))
     and -10 <= x - @reckoning.x <= 10
     and -10 <= y - @reckoning.y <= 10
 }
@@ -129,6 +130,13 @@ pub fn Navigator.observe(edit self, glimpse: Glimpse) -> Reading uses nothing {
       and @reckoning == glimpse.position_if(site)
       and any charted in @chart.lights { charted.site == site and glimpse.fits(charted) }
     none => @doubt == old @doubt and @reckoning == old @reckoning
+  }
+
+  // A navigator never believes that a light was seen through a headland, or beyond its range.
+  claim if result.taken_for() is some(site) {
+    any charted in @chart.lights {
+      charted.site == site and can_reach(home, charted, @reckoning)
+    }
   }
 
   reading = @interpret(glimpse)
