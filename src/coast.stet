@@ -54,7 +54,7 @@ pub fn Coast.has_sea_room(self, center: Point, moves: Int) -> Bool {
 // Whether the straight line from a tower to a ship touches no land but the square that the tower
 // stands on. Grazing a corner counts, so light doesn't leak between two squares that meet at one.
 pub fn Coast.is_in_view(self, tower: Point, ship: Point) -> Bool {
-  claim result == every square: Point { not @hides(square, tower, ship) }
+  claim result == @has_clear_line(tower, ship)
   claim if result { @has_no_land_between(tower, ship) } by {
     if result { nothing_is_between(self, tower, ship) }
   }
@@ -89,6 +89,11 @@ spec fn Coast.hides(self, square: Point, tower: Point, ship: Point) -> Bool {
   square != tower and @ground(square) is :land and lies_between(tower, ship, square)
 }
 
+pub spec fn Coast.has_clear_line(self, tower: Point, ship: Point) -> Bool {
+  opaque
+  every square: Point { not @hides(square, tower, ship) }
+}
+
 // Whether the spot that's `part / whole` of the way from `from` to `to` is in or on a square.
 spec fn passes_over(from: Point, to: Point, part: Int, whole: Int, square: Point) -> Bool {
   0 <= part <= whole
@@ -115,7 +120,7 @@ proof fn spot_is_between(tower: Point, ship: Point, part: Int, whole: Int, squar
 }
 
 proof fn nothing_is_between(coast: Coast, tower: Point, ship: Point) {
-  require every square: Point { not coast.hides(square, tower, ship) }
+  require coast.has_clear_line(tower, ship)
   claim coast.has_no_land_between(tower, ship)
 
   prove every square: Point, part: Int, whole: Int {

@@ -49,7 +49,7 @@ pub data Light is Json {
 pub type Percent = Int where 0 <= it <= 100
 
 // The color that would reach a ship at `offset` from the tower, with no land in the way.
-pub fn Light.color_at(self, offset: Point, visibility: Percent) -> Color? {
+fn Light.color_at(self, offset: Point, visibility: Percent) -> Color? {
   claim every color: Color { (result == some(color)) == @sends(color, offset, visibility) }
 
   color = @sectors.toward(offset.direction())
@@ -79,7 +79,7 @@ pub fn Light.seen_from(self, coast: Coast, ship: Point, visibility: Percent) -> 
   claim every color: Color {
     (result == some(color))
       == (@sends(color, ship.minus(@site.place()), visibility)
-        and coast.is_in_view(@site.place(), ship))
+        and coast.has_clear_line(@site.place(), ship))
   }
 
   color = try @color_at(ship.minus(@site.place()), visibility)

@@ -66,9 +66,21 @@ pub fn Navigator.new(
 fn Glimpse.position_if(self, site: Site) -> Point { site.place().plus(@offset) }
 
 fn Glimpse.fits(self, charted: Light) -> Bool {
-  charted.color_at(@offset, 100) == some(@color)
+  claim result == @could_be_of(charted)
+
+  position = @position_if(charted.site)
+  charted.seen_from(home, position, 100) == some(@color)
     and charted.pattern.could_show(@beats)
+    and home.ground(position) is :sea
+}
+
+// By the chart, this light would show that color and those beats to a ship on open water, with no
+// land in the way.
+spec fn Glimpse.could_be_of(self, charted: Light) -> Bool {
+  charted.sends(@color, @offset, 100)
+    and charted.pattern.flashes(@beats)
     and home.ground(@position_if(charted.site)) is :sea
+    and home.has_clear_line(charted.site.place(), @position_if(charted.site))
 }
 
 // How far out the reckoning is, if the glimpse was of this light.
@@ -76,16 +88,10 @@ fn Navigator.error_if(self, glimpse: Glimpse, site: Site) -> Int {
   glimpse.position_if(site).moves_to(@reckoning)
 }
 
-// By the chart, this light would show that color and those beats to a ship on open water, within
-// ten moves of the reckoning and with no land in the way.
+// The glimpse could be of this light, seen from within ten moves of the reckoning.
 spec fn Navigator.could_be_seeing(self, charted: Light, glimpse: Glimpse) -> Bool {
   (x, y) = (charted.site.x + glimpse.offset.x, charted.site.y + glimpse.offset.y)
-  charted.sends(glimpse.color, glimpse.offset, 100)
-    and charted.pattern.flashes(glimpse.beats)
-    and home.ground(glimpse.position_if(charted.site)) is :sea
-    and home.is_in_view(charted.site.place(), glimpse.position_if(charted.site))
-    and -10 <= x - @reckoning.x <= 10
-    and -10 <= y - @reckoning.y <= 10
+  glimpse.could_be_of(charted) and -10 <= x - @reckoning.x <= 10 and -10 <= y - @reckoning.y <= 10
 }
 
 // Every charted light that could be the one is considered, and no other.
@@ -103,16 +109,22 @@ pub spec fn Navigator.should_read(self, glimpse: Glimpse, reading: Reading) -> B
   }
 }
 
+fn Navigator.candidates(self, glimpse: Glimpse) -> List<Light> {
+  claim result == @chart.lights.filter(charted => @could_be_seeing(charted, glimpse))
+
+  @chart.lights.filter(
+    charted => glimpse.fits(charted) and @error_if(glimpse, charted.site) <= search_moves
+  )
+}
+
 fn Navigator.interpret(self, glimpse: Glimpse) -> Reading {
   claim if result.taken_for() is some(site) {
-    any charted in @chart.lights { charted.site == site and glimpse.fits(charted) }
+    any charted in @chart.lights { charted.site == site and glimpse.could_be_of(charted) }
   }
 
   claim @should_read(glimpse, result)
 
-  possible = @chart.lights
-    .filter(charted => glimpse.fits(charted) and @error_if(glimpse, charted.site) <= search_moves)
-    .map(charted => charted.site)
+  possible = @candidates(glimpse).map(charted => charted.site)
   likeliest = possible.min_by(site => @error_if(glimpse, site)) else return :not_on_chart
   if possible.size == 1 { return :recognized(likeliest) }
   match @temper {
@@ -128,7 +140,7 @@ pub fn Navigator.observe(edit self, glimpse: Glimpse) -> Reading uses nothing {
   claim match result.taken_for() {
     some(site) => @doubt == 0
       and @reckoning == glimpse.position_if(site)
-      and any charted in @chart.lights { charted.site == site and glimpse.fits(charted) }
+      and any charted in @chart.lights { charted.site == site and glimpse.could_be_of(charted) }
     none => @doubt == old @doubt and @reckoning == old @reckoning
   }
 
