@@ -45,6 +45,12 @@ test "a story says how the ship ended, and what went wrong" {
     .ends_with("She lost sight of St Orrin, and found no light to go on by.")
 }
 
+test "a ship that's still sailing by a light at dawn isn't said to have lost it" {
+  var late = voyage_with(:waited_offshore, [:recognized(:st_orrin)])
+  late.log[0].heading = :n
+  expect story(late) == "The smack Tern was still making for Orrinmouth at dawn."
+}
+
 test "a light's report counts each glimpse of it once" {
   readings: List<Reading> = [
     :recognized(:st_orrin),
