@@ -3,8 +3,8 @@ import ./voyage { Ship, Watch }
 
 const offing = Point { x: 30, y: 22 }
 
-// A voyage on which St Orrin was glimpsed once for each reading.
-fn voyage_with(outcome: Outcome, readings: [Reading]) -> Voyage {
+// A voyage with a watch at anchor for each reading of St Orrin. In a none, nothing was seen.
+fn voyage_with(outcome: Outcome, readings: [Reading?]) -> Voyage {
   ship = Ship {
     name: "Tern",
     vessel: :smack,
@@ -18,7 +18,7 @@ fn voyage_with(outcome: Outcome, readings: [Reading]) -> Voyage {
   log = readings.map(reading => {
     Watch {
       position: offing,
-      sighting: Sighting { light: :st_orrin, glimpse, reading },
+      sighting: reading.map(it => Sighting { light: :st_orrin, glimpse, reading: it }),
       reckoning: offing,
       heading: none,
     }
@@ -27,7 +27,7 @@ fn voyage_with(outcome: Outcome, readings: [Reading]) -> Voyage {
   Voyage { ship, chart_edition: 1, log, end: offing, outcome }
 }
 
-fn story_of(outcome: Outcome, readings: List<Reading>) -> Text {
+fn story_of(outcome: Outcome, readings: List<Reading?>) -> Text {
   story(voyage_with(outcome, readings))
 }
 
@@ -41,7 +41,7 @@ test "a story says how the ship ended, and what went wrong" {
     .ends_with("She couldn't tell St Orrin from Cape Sorrow.")
   expect story_of(:waited_offshore, [:not_on_chart])
     .ends_with("She saw St Orrin, but nothing on her chart fitted it.")
-  expect story_of(:waited_offshore, [:recognized(:st_orrin)])
+  expect story_of(:waited_offshore, [:recognized(:st_orrin), none])
     .ends_with("She lost sight of St Orrin, and found no light to go on by.")
 }
 
@@ -51,8 +51,38 @@ test "a ship that's still sailing by a light at dawn isn't said to have lost it"
   expect story(late) == "The smack Tern was still making for Orrinmouth at dawn."
 }
 
+const kinds_of_watch: List<Reading?> = [
+  none,
+  :recognized(:st_orrin),
+  :guessed(:st_orrin),
+  :guessed(:cape_sorrow),
+  :unsure([:st_orrin, :cape_sorrow]),
+  :not_on_chart,
+]
+
+test "whatever a ship saw and did, her logbook bears out all that her story says" {
+  var sailed = voyage_with(each(Outcome.all), [each(kinds_of_watch), each(kinds_of_watch)])
+  for edit watch in sailed.log { watch.heading = each(none, some(Compass.n)) }
+  (told, dawn, seen) = (story(sailed), sailed.log[1], sailed.sightings())
+  is_offshore = sailed.outcome is :waited_offshore
+
+  expect told.contains("arrived") == (sailed.outcome is :arrived)
+  expect told.contains("ran aground") == (sailed.outcome is :ran_aground)
+  expect told.contains("mistook") == sailed.log.any(watch => watch.has_mistake())
+  expect told.contains("waited") == (is_offshore and dawn.heading is none)
+  expect told.contains("still making for") == (is_offshore and dawn.heading is not none)
+
+  // Only a ship that lay at anchor needs a reason, and a mistake is one already.
+  expect told.contains(". She ") == (told.contains("waited") and not told.contains("mistook"))
+  if told.contains("saw no light") { expect seen.is_empty() }
+  if told.contains("lost sight") { expect dawn.sighting is none and not seen.is_empty() }
+  if told.contains("in sight") { expect dawn.sighting is not none }
+  if told.contains("couldn't tell") { expect seen.last()?.reading is some(:unsure(_)) }
+  if told.contains("nothing on her chart") { expect seen.last()?.reading is some(:not_on_chart) }
+}
+
 test "a light's report counts each glimpse of it once" {
-  readings: List<Reading> = [
+  readings: List<Reading?> = [
     :recognized(:st_orrin),
     :guessed(:st_orrin),
     :guessed(:cape_sorrow),
