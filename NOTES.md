@@ -26,5 +26,5 @@
 - A chart is refused if no light has changed since the last one. Edition 0 is the old survey, which has no lights.
 - A ship counts a glimpse against a charted light only within that light's charted range and color, and where no land would hide it. So a longer range does little until it's charted.
 - A lookout catches at most one glimpse in a watch, of any one light in sight, and knows its bearing and distance. A night has 36 watches.
-- A ship that hasn't arrived or grounded by dawn has waited offshore. Each night has a new fleet.
+- A ship that hasn't arrived or grounded by dawn counts as having waited offshore. If she was under way in the last watch, her story says that she was still making for harbor, and blames no light. Each night has a new fleet.
 - Nights fall whether or not anyone plays. If the server was down over several midnights, just one night falls.

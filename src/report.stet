@@ -125,8 +125,10 @@ fn mistakes(voyage: Voyage) -> List<Mistake> {
 
 pub fn story(voyage: Voyage) -> Text {
   harbor = voyage.ship.bound_for.title
+  is_under_way = voyage.log.last()?.heading is not none
   ending: Text = match voyage.outcome {
     :arrived => "arrived at {harbor}"
+    :waited_offshore if is_under_way => "was still making for {harbor} at dawn"
     :waited_offshore => "waited off {harbor} until dawn"
     :ran_aground => "ran aground on the way to {harbor}"
   }
@@ -137,13 +139,16 @@ pub fn story(voyage: Voyage) -> Text {
     return "{opening} mistook {errors.join(", then ")}, and {ending}."
   }
 
-  if voyage.outcome is :waited_offshore { return "{opening} {ending}. {reason_to_wait(voyage)}" }
-  "{opening} {ending}."
+  if voyage.outcome is not :waited_offshore or is_under_way { return "{opening} {ending}." }
+  "{opening} {ending}. {reason_to_wait(voyage)}"
 }
 
 fn reason_to_wait(voyage: Voyage) -> Text {
   last = voyage.sightings().last() else return "She saw no light all night."
+  is_in_sight = voyage.log.last()?.sighting is not none
   match last.reading {
+    :recognized(site) | :guessed(site) if is_in_sight =>
+      "She had {site.title} in sight, but found no safe way on."
     :recognized(site) | :guessed(site) =>
       "She lost sight of {site.title}, and found no light to go on by."
     :unsure(sites) => "She couldn't tell {sites.map(site => "{site.title}").join(" from ")}."

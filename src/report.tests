@@ -43,6 +43,8 @@ test "a story says how the ship ended, and what went wrong" {
     .ends_with("She saw St Orrin, but nothing on her chart fitted it.")
   expect story_of(:waited_offshore, [:recognized(:st_orrin), none])
     .ends_with("She lost sight of St Orrin, and found no light to go on by.")
+  expect story_of(:waited_offshore, [:recognized(:st_orrin)])
+    .ends_with("She had St Orrin in sight, but found no safe way on.")
 }
 
 test "a ship that's still sailing by a light at dawn isn't said to have lost it" {
