@@ -1,0 +1,47 @@
+import ./voyage { Ship, Watch }
+
+// A ship that was at `midway` during the night, and at `end` by dawn.
+fn voyage_by(midway: Point, end: Point) -> Voyage {
+  start = Point { x: 30, y: 23 }
+  ship = Ship {
+    name: "Tern",
+    vessel: :smack,
+    temper: :bold,
+    bound_for: :tarn,
+    start,
+    reckoning: start,
+  }
+
+  log = [start, midway].map(at => Watch {
+    position: at,
+    sighting: none,
+    reckoning: start,
+    heading: :s,
+  })
+
+  Voyage { ship, chart_edition: 1, log, end, outcome: :waited_offshore }
+}
+
+// The numbers in each attribute of this name.
+fn numbers_in(svg: Str, attribute: Str) -> List<List<Int>> {
+  svg.split_text(" {attribute}=\"").list()[1..].map(rest => {
+    rest.cut('"').0.replace(",", " ").words().map(word => word.to_int() else panic("not a number"))
+  })
+}
+
+// Whether each track is wholly inside the picture, and above its caption.
+fn shows_all_of(voyages: [Voyage]) -> Bool {
+  image = draw("Night 1", [], voyages)
+  [left, top, width, height] = numbers_in(image.text(), "viewBox")[0] else panic("not a box")
+  caption_y = (numbers_in(image.text(), "y").last() else panic("there's no caption"))[0]
+  tracks = numbers_in(image.text(), "points")
+  caption_y < top + height
+    and tracks.size == voyages.size
+    and tracks.all(points => points.chunks(2)
+      .all(at => { left < at[0] < left + width and top < at[1] < caption_y - 18 }))
+}
+
+test "a ship that was led far out to sea is still in the picture" {
+  expect shows_all_of([voyage_by(Point { x: 35, y: 26 }, Point { x: 35, y: 29 })])
+  expect shows_all_of([voyage_by(Point { x: 35, y: 26 }, Point { x: 38, y: 42 })])
+}
