@@ -45,3 +45,12 @@ test "a ship that was led far out to sea is still in the picture" {
   expect shows_all_of([voyage_by(Point { x: 35, y: 26 }, Point { x: 35, y: 29 })])
   expect shows_all_of([voyage_by(Point { x: 35, y: 26 }, Point { x: 38, y: 42 })])
 }
+
+// A night's headings and tides can't carry a ship further than this from the map's corner.
+type Mile = Int where -60 <= it <= 120
+
+test "wherever ships go, their whole tracks are in the picture" (trips: List<[Mile; 4]>) {
+  expect shows_all_of(trips.map(trip => {
+    voyage_by(Point { x: trip[0], y: trip[1] }, Point { x: trip[2], y: trip[3] })
+  }))
+}
