@@ -13,27 +13,49 @@ const scale = 20  // pixels in a mile
 const caption_height = 44
 
 pub fn draw(caption: Str, lights: [Light], voyages: [Voyage]) -> Html {
-  (width, height) = (home.width() * scale, home.height() * scale)
+  frame = frame_around(voyages)
+  (left, top) = (frame.west * scale, frame.north * scale)
+  (width, height) = ((frame.east + 1) * scale - left, (frame.south + 1) * scale - top)
   """
-    <svg xmlns="http://www.w3.org/2000/svg" viewBox="0 0 {width} {height + caption_height}" font-family="Georgia, serif">
-    <rect width="{width}" height="{height + caption_height}" fill="#081c3d"/>
-    {lights.flat_map(light => beams(light))}
+    <svg xmlns="http://www.w3.org/2000/svg" viewBox="{left} {top} {width} {height + caption_height}" font-family="Georgia, serif">
+    <rect x="{left}" y="{top}" width="{width}" height="{height + caption_height}" fill="#081c3d"/>
+    {lights.flat_map(light => beams(light, frame))}
     <path d="{squares_of(:land)}" fill="#4c6b3c" stroke="#4c6b3c" stroke-width="3" stroke-linejoin="round"/>
     {reefs()}
     {voyages.map(voyage => track(voyage))}
     {Harbor.all.map(harbor => harbor_mark(harbor))}
     {Site.all.map(site => tower_mark(site, lights))}
-    <text x="16" y="{height + 28}" font-size="18" fill="#e8e2cf">{caption}</text>
+    <text x="{left + 16}" y="{top + height + 28}" font-size="18" fill="#e8e2cf">{caption}</text>
     </svg>
     """
 }
 
 fn pixel(miles: Int) -> Int { miles * scale + scale / 2 }
 
-fn squares_where(is_wanted: fn(Point) -> Bool) -> List<Point> {
+// A rectangle of squares, given by its outermost columns and rows.
+data Frame { west: Int, north: Int, east: Int, south: Int }
+
+const whole_map = Frame { west: 0, north: 0, east: home.width() - 1, south: home.height() - 1 }
+
+// The map, and as much of the open sea beyond it as these ships strayed into.
+fn frame_around(voyages: [Voyage]) -> Frame {
+  var frame = whole_map
+  for at in voyages.flat_map(voyage => places(voyage)) {
+    frame = Frame {
+      west: min(frame.west, at.x),
+      north: min(frame.north, at.y),
+      east: max(frame.east, at.x),
+      south: max(frame.south, at.y),
+    }
+  }
+
+  frame
+}
+
+fn Frame.squares_where(self, is_wanted: fn(Point) -> Bool) -> List<Point> {
   var found = List<Point>()
-  for y in 0..home.height() {
-    for x in 0..home.width() {
+  for y in @north..=@south {
+    for x in @west..=@east {
       if is_wanted(Point { x, y }) { found.push(Point { x, y }) }
     }
   }
@@ -45,11 +67,13 @@ fn outline(squares: [Point]) -> Text {
   squares.map(at => "M{at.x * scale} {at.y * scale}h{scale}v{scale}h-{scale}z").join("")
 }
 
-fn squares_of(ground: Ground) -> Text { outline(squares_where(at => home.ground(at) == ground)) }
+fn squares_of(ground: Ground) -> Text {
+  outline(whole_map.squares_where(at => home.ground(at) == ground))
+}
 
 fn reefs() -> List<Html> {
   var marks = List<Html>()
-  for at in squares_where(at => home.ground(at) is :reef) {
+  for at in whole_map.squares_where(at => home.ground(at) is :reef) {
     marks.push("""
       <path d="M{pixel(at.x) - 8} {pixel(at.y) + 6}l5 -12l4 7l3 -5l4 10z" fill="#8b8f94"/>
       """)
@@ -59,14 +83,14 @@ fn reefs() -> List<Html> {
 }
 
 // The water that the light reaches in clear air, by the same test that ships see it by.
-fn beams(light: Light) -> List<Html> {
+fn beams(light: Light, frame: Frame) -> List<Html> {
   var shapes = List<Html>()
   for (color, fill, opacity) in [
     (Color.white, "#ffe9a8", "0.1"),
     (Color.red, "#ff4d4d", "0.3"),
     (Color.green, "#3ddc84", "0.25"),
   ] {
-    lit = squares_where(at => light.seen_from(home, at, 100) == some(color))
+    lit = frame.squares_where(at => light.seen_from(home, at, 100) == some(color))
     if lit.is_empty() { continue }
     shapes.push("""
       <path d="{outline(lit)}" fill="{fill}" opacity="{opacity}"/>
@@ -110,9 +134,10 @@ table track_color(outcome: Outcome) -> Str {
   :ran_aground     => "#ff5c7a"
 }
 
+fn places(voyage: Voyage) -> List<Point> { voyage.log.map(watch => watch.position) + [voyage.end] }
+
 fn track(voyage: Voyage) -> Html {
-  places = voyage.log.map(watch => watch.position) + [voyage.end]
-  points = places.map(at => "{pixel(at.x)},{pixel(at.y)}").join(" ")
+  points = places(voyage).map(at => "{pixel(at.x)},{pixel(at.y)}").join(" ")
   color = track_color(voyage.outcome)
   """
     <g><title>{report.story(voyage)}</title>
