@@ -42,6 +42,7 @@ pub data NightReport is Json {
 }
 
 pub fn night_report(number: Int, night: Night) -> NightReport {
+  claim result.summary == summary(number, night)
   claim result.ships.size == night.voyages.size
   claim every at in 0..night.voyages.size { result.ships[at].tells_of(at + 1, night.voyages[at]) }
 
