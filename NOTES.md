@@ -5,6 +5,9 @@
 - **May two towers show the same pattern?** The spec says when patterns are identical, and not that it's forbidden. Here it's allowed, the keepers are told, and the ships bear the cost.
 - **Is `*-*-` the same pattern as `*-`?** The spec only speaks of starting points. No sailor could tell these apart either, so here they're identical too.
 - **When is it night?** At midnight UTC, and also whenever the harbor master calls it, so that a group can play many days in one evening.
+- **Who counts as a supporter?** Anyone may sign up, as often as they like. So one stranger can take all twelve towers within a second, and take them again when the harbor master frees them. The alternative is invitations, or letting the harbor master bar an account.
+- **How much does a glimpse tell a ship?** Here it gives the light's exact bearing and distance, so one recognized light fixes her place. With a bearing alone she'd need two lights, and the game would be much harder.
+- **Should a finished coast bring every ship in?** With every tower at its limit, varied patterns and a true chart, about four nights in ten still aren't perfect. Fog can hide every light from a ship, and a tide that sets south can leave her short of harbor at dawn. A longer night or a nearer landfall would ease that.
 
 ## Rules that must always hold
 1. A ship steers only by what it saw and the chart it sailed with.
@@ -16,9 +19,10 @@
 7. No ship runs aground unless it mistook one light for another.
 
 ## Other rules
-- Anyone may sign up, and nothing stops one person from having several accounts. A keeper's login name is shown to other members.
+- A keeper's login name is shown to other members.
+- The harbor master's account is made once for each name in `HARBOR_MASTER`. A new `HARBOR_MASTER_PASSWORD` doesn't change its password, and if the account is deleted, it takes a new name to make another.
 - A tower keeps its light and its remaining hours when it's freed, and goes on shining without a keeper.
-- A keeper can't give up a tower that has been worked on today. The harbor master can free it, and so does deleting the account.
+- A keeper can't give up a tower that has been worked on today. The harbor master can free it, and so does deleting the account. The harbor master may keep a tower too, and so can work on each free tower in turn.
 - Setting the pattern or the sectors that a tower already has takes no hours.
 - A pattern is shown in its shortest form, from the beat that puts the most light first, so `-*--**` comes back as `**-*--`.
 - A sector is named for where the ship lies from the tower, so `s` is seen from the south.

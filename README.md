@@ -41,8 +41,9 @@ pattern, and its range is the lesser of its horizon and its lamps' reach.
 | Sectors | 2 | `white`, `red`, `green` or `dark` toward each of `n`, `ne` … `nw`. Red and green cut the lamps' reach by a third |
 
 - **Be unlike your neighbors.** A lookout catches only 4 to 8 beats, and `*--*` could come from `*--`
-  or from `**--`. If several charted lights within ten miles fit, a careful navigator waits and a bold
-  one guesses. A colored sector tells similar lights apart.
+  or from `**--`. If several charted lights fit, a careful navigator waits and a bold one guesses. A
+  navigator will believe that the reckoning is ten miles out, and it may be wrong already, so lights
+  fifteen miles apart or more can be confused. A colored sector tells similar lights apart.
 - **Change with care.** A smack carries today's chart, a coaster yesterday's, and a barque the one of
   three days ago. Until a new chart reaches them, your light may be ignored, or taken for another.
 - **Light the whole way in.** Without a known light, a navigator grows less sure of the ship's place,
@@ -84,9 +85,10 @@ panic, and those about stored data trust the library's store and sign-in.
 - A ship carries the last chart that was issued by the day it left port, and the old survey only if
   there was none. How many days ago each kind of vessel left is only tested.
 - A navigator considers just the charted lights that would show the glimpse's color and beats, for a
-  glimpse of any length, to a ship on open water within ten moves of the reckoning. One such light is
-  recognized. Of several, a careful navigator takes none, and a bold one takes one that agrees best
-  with the reckoning.
+  glimpse of any length, to a ship on open water within ten moves of the reckoning. So none believes
+  that a light was seen through a headland or beyond its charted range. One such light is recognized.
+  Of several, a careful navigator takes none, and a bold one takes one that agrees best with the
+  reckoning.
 - No ship runs aground unless it mistook one light for another. A ship that arrived ended beside its
   harbor, one that grounded ended on land or a reef, and one that waited kept all 36 watches.
 
@@ -116,9 +118,11 @@ panic, and those about stored data trust the library's store and sign-in.
 - All work comes out of the day's six hours, no storey or lamp is taken down, and a pattern is never
   taken away.
 - A new day only comes after a night. A new night ends the day, and has the lights as they stood.
+  That a keeper can't call a night, and so get more hours, is only tested.
 - Only the harbor master issues a chart. It's the next edition, is dated today, and has the lights as
   they are.
-- An issued chart and a reported night never change.
+- An issued chart and a stored night never change. A night's stories and picture aren't stored, and
+  are made from its logbooks when they're read.
 
 ## What's only tested
 

@@ -19,7 +19,7 @@ pub const landfall_doubt = 5
 pub fn is_tide_watch(watch: Int) -> Bool { watch % 2 == 0 }
 
 // A navigator trusts a light more than the reckoning, and will believe that it's this far out. So
-// lights that are this near each other need patterns or colors that tell them apart.
+// two lights can be confused if they're this far apart, plus however far out it already is.
 const search_moves = 10
 
 // What the lookout catches through a gap in the fog. `offset` is the step from the light to the
