@@ -130,6 +130,23 @@ test "a tower is given up only by its keeper or the harbor master" with scenario
   })
 }
 
+test "the only harbor master can't leave" with scenarios {
+  with_server(() => {
+    master = log_in("master")
+    expect adopt(master, "st_orrin").status() == 200
+    expect refusal(master.delete("/me")) == "409 last_harbor_master"
+
+    wait(1m)
+    expect master.get("/towers/st_orrin").text_at("keeper") == "master"
+    expect master.post("/nights", "").status() == 201
+    expect refusal(anonymous().post("/join", "name=master&password=my+own+password", :form))
+      == "409 taken"
+
+    start([])
+    expect log_in("master").post("/nights", "").status() == 201
+  })
+}
+
 fn set_pattern(client: TestClient, site: Str, pattern: Str) -> Reply {
   client.put("/towers/{site}/pattern", json.object().put("pattern", pattern).finish())
 }
