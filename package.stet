@@ -8,3 +8,7 @@ limits src/main.stet
   may edit ($DATA or data) including $MORE_DATA
   // So that `State.rules` is proved of every route and job.
   nobody may use saved_state.Tx.skip_proof
+  // delete_account goes round `State.rules`, and disable leaves an account that nobody can use.
+  nobody may use members.delete_account, members.disable
+  // So that an account is only changed by its owner, or by someone who outranks them.
+  nobody may use members.allowed_by_app

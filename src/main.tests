@@ -147,6 +147,31 @@ test "the only harbor master can't leave" with scenarios {
   })
 }
 
+// Restarts the server with a new harbor master, and logs them in.
+fn appoint(name: Str) -> TestClient {
+  start(["HARBOR_MASTER={name}", "HARBOR_MASTER_PASSWORD={name} password"])
+  log_in(name)
+}
+
+test "whoever leaves at once, a harbor master remains, and nobody else is held back"
+    with scenarios {
+  with_server(() => {
+    names = ["master", "warden", "pilot"][..each(1..=3)]
+    masters = names.map(name => appoint(name))
+    leaving = each(1..=masters.size)
+    leavers = [sign_up("ann")] + masters[..leaving]
+    replies = simulate(only: [], () => tasks.map(leavers, leaver => leaver.delete("/me")))
+
+    expect replies[0].status() == 204
+    refusals = replies.filter(reply => reply.status() != 204).map(reply => refusal(reply))
+    expect refusals == if leaving == masters.size { ["409 last_harbor_master"] } else { [] }
+
+    start([])
+    in_office = masters.count(master => master.post("/nights", "").status() == 201)
+    expect in_office == max(masters.size - leaving, 1)
+  })
+}
+
 fn set_pattern(client: TestClient, site: Str, pattern: Str) -> Reply {
   client.put("/towers/{site}/pattern", json.object().put("pattern", pattern).finish())
 }

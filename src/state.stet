@@ -1,4 +1,5 @@
 // The stored data, and the rules that every change to it has to pass.
+import server/members { Members }
 import server/saved_state { Tx }
 import server/store
 import ./chart { Chart }
@@ -127,6 +128,10 @@ pub fn State.remove_member(edit self, edit tx: Tx, _member_id: Str) {
   @towers.put(name, Tower { ..tower, keeper: none })
 }
 
+pub fn count_harbor_masters(everyone: Members) -> Int {
+  everyone.list().items.count(member => member.role >= harbor_master_role)
+}
+
 // Whether `holds` is true of each tower that changed, given as it was and as it is.
 fn all_tower_changes(before: State, after: State, holds: fn(Tower, Tower) -> Bool) -> Bool {
   after.towers.all_changes(before.towers, (_, was, now) => {
@@ -225,5 +230,12 @@ pub State is saved_state.Stored {
     kept_true_nights =
       tx.keeps_rule("a new night ends today, and has the lights as they stood", true_nights)
     proved require kept_true_nights
+
+    // Nobody outranks a harbor master, so only a change of their own can remove one.
+    is_still_here = tx.members.get(tx.user_id)?.role == tx.role
+    tx.guard_rule(
+      "the coast keeps a harbor master",
+      not is_harbor_master or is_still_here or count_harbor_masters(tx.members) > 0,
+    )
   }
 }

@@ -9,10 +9,22 @@ fn blank_chart(edition: Int, issued_on_day: Int) -> Chart {
   Chart { edition, issued_on_day, lights: [] }
 }
 
+// A change by `user_id`, on a coast that has a harbor master.
+fn change_by(user_id: Str) -> Tx {
+  role = if user_id == "master" { harbor_master_role } else { 0 }
+  var tx = saved_state.fake_tx(user_id, Moment.epoch(), role)
+  add_member(edit tx, "master", harbor_master_role)
+  tx
+}
+
+fn add_member(edit tx: Tx, name: Str, role: Int) {
+  member = members.add_account(edit tx, name, members.no_password(), database)
+  members.set_role(edit tx, member.id, role, members.allowed_by_app(), database)
+}
+
 // The name of the rule that stops `user_id` from making this edit, if one does.
 fn broken_rule(before: State, user_id: Str, make_edit: fn(edit State)) -> Text? {
-  role = if user_id == "master" { harbor_master_role } else { 0 }
-  var after = copy before, tx = saved_state.fake_tx(user_id, Moment.epoch(), role)
+  var after = copy before, tx = change_by(user_id)
   make_edit(edit after)
   saved_state.run_rules(before, after, edit tx)
   tx.broken_rule.map(rule => "{rule}")
@@ -162,10 +174,19 @@ test "a reported night never changes" {
   var before = State {}
   var rewritten = before.pass_night(1)
   rewritten.voyages[0].outcome = :arrived
-  var after = copy before, tx = saved_state.fake_tx("master", Moment.epoch(), harbor_master_role)
+  var after = copy before, tx = change_by("master")
   if each(true, false) { after.nights.put(1, rewritten) } else { after.nights.remove(1) }
   saved_state.run_rules(before, after, edit tx)
   expect tx.broken_rule is not none
+}
+
+test "the coast keeps a harbor master" {
+  // The caller's account is gone, and one other member is left.
+  (callers_role, role_left) = (each(0, harbor_master_role), each(0, harbor_master_role))
+  var tx = saved_state.fake_tx("leaver", Moment.epoch(), callers_role)
+  add_member(edit tx, "stayer", role_left)
+  saved_state.run_rules(State {}, State {}, edit tx)
+  expect (tx.broken_rule is not none) == (callers_role == harbor_master_role and role_left == 0)
 }
 
 test "a new chart reaches smacks at once, coasters a night later, and barques three nights later" {
