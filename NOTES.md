@@ -17,10 +17,12 @@
 5. No tower gets more than one day's work in a day, and work that's refused costs nothing. Nothing that's built can be taken down.
 6. A chart that has been issued and a night that has been reported never change.
 7. No ship runs aground unless it mistook one light for another.
+8. A coast that has a harbor master never loses its last one, even if two try to leave at once.
 
 ## Other rules
 - A keeper's login name is shown to other members.
 - The harbor master's account is made once for each name in `HARBOR_MASTER`. A new `HARBOR_MASTER_PASSWORD` doesn't change its password, and if the account is deleted, it takes a new name to make another.
+- The last harbor master's `DELETE /me` is refused before any password is asked for or checked.
 - A tower keeps its light and its remaining hours when it's freed, and goes on shining without a keeper.
 - A keeper can't give up a tower that has been worked on today. The harbor master can free it, and so does deleting the account. The harbor master may keep a tower too, and so can work on each free tower in turn.
 - Setting the pattern or the sectors that a tower already has takes no hours.

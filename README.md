@@ -28,6 +28,12 @@ Open http://127.0.0.1:8080/coast/map.svg to see the coast. Then, in another shel
 
 One small light brings few ships in. It takes most of the towers, and about a week's work.
 
+## Keep the coast
+
+**Replace a harbor master.** The last one can't leave: `DELETE /me` gets 409 `last_harbor_master`. If
+the password leaks, start the server with a new `HARBOR_MASTER` name, which no member has, and a new
+password. Then log in to the old account, and delete it with `DELETE /me`.
+
 ## How to play
 
 Each tower has six hours of work a day, which can't be saved up. It's lit once it has a lamp and a
@@ -130,7 +136,8 @@ Besides what's named above:
 
 - That ships do arrive, that more work and clearer patterns bring in more of them, and that a careful
   navigator with a true chart never mistakes a light.
-- One tower to a supporter, which is also checked on every change.
+- One tower to a supporter, and that the coast never loses its last harbor master. Both are also
+  checked on every change.
 - When night falls, who may call one, who may read what, and the count of perfect nights.
 - The pictures, requests that race, and recovery from crashes and disk faults.
 - That the routes put all of this together. A test plays ten days of drawn work, charts and nights over

@@ -1,10 +1,11 @@
-// Who may do what to a tower. Each function fails with the refusal that the caller should get.
+// Who may do what. Each function fails with the refusal that the caller should get.
 
 import error
+import server/members { Members }
 import server/saved_state { Tx }
 import ./restoration { hours_per_day }
 import ./sites { Site }
-import ./state { harbor_master_role, State, Tower }
+import ./state { count_harbor_masters, harbor_master_role, State, Tower }
 
 pub fn tower_to_adopt(state: State, tx: Tx, site: Site) -> Tower {
   tower = state.tower(site)
@@ -42,4 +43,10 @@ pub fn tower_to_release(state: State, tx: Tx, site: Site) -> Tower {
   }
 
   tower
+}
+
+pub fn check_may_leave(everyone: Members, role: Int) {
+  if role >= harbor_master_role and count_harbor_masters(everyone) <= 1 {
+    fail error.conflict("The coast needs another harbor master first.", code: "last_harbor_master")
+  }
 }

@@ -153,6 +153,22 @@ fn appoint(name: Str) -> TestClient {
   log_in(name)
 }
 
+test "a harbor master is replaced by appointing another, and deleting the old account"
+    with scenarios {
+  with_server(() => {
+    master = log_in("master")
+    wait(day)
+    expect refusal(master.delete("/me")) == "409 last_harbor_master"
+
+    warden = appoint("warden")
+    expect master.delete("/me").status() == 403  // An old session needs the password.
+    expect master.call("DELETE", "/me", `{"password":"a wrong guess"}`).status() == 403
+    expect log_in("master").delete("/me").status() == 204
+    expect master.post("/nights", "").status() == 401
+    expect refusal(warden.delete("/me")) == "409 last_harbor_master"
+  })
+}
+
 test "whoever leaves at once, a harbor master remains, and nobody else is held back"
     with scenarios {
   with_server(() => {
