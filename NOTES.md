@@ -1,13 +1,7 @@
 # Notes
 
 ## Open questions about the spec
-- **How many supporters are there?** A server has one coast with twelve towers, and a supporter keeps one. A thirteenth can watch, but has to wait for a tower to be given up.
-- **May two towers show the same pattern?** The spec says when patterns are identical, and not that it's forbidden. Here it's allowed, the keepers are told, and the ships bear the cost.
-- **Is `*-*-` the same pattern as `*-`?** The spec only speaks of starting points. No sailor could tell these apart either, so here they're identical too.
-- **When is it night?** At midnight UTC, and also whenever the harbor master calls it, so that a group can play many days in one evening.
-- **Who counts as a supporter?** Anyone may sign up, as often as they like. So one stranger can take all twelve towers within a second, and take them again when the harbor master frees them. The alternative is invitations, or letting the harbor master bar an account.
-- **How much does a glimpse tell a ship?** Here it gives the light's exact bearing and distance, so one recognized light fixes her place. With a bearing alone she'd need two lights, and the game would be much harder.
-- **Should a finished coast bring every ship in?** With every tower at its limit, varied patterns and a true chart, about four nights in ten still aren't perfect. Fog can hide every light from a ship, and a tide that sets south can leave her short of harbor at dawn. A longer night or a nearer landfall would ease that.
+- **Should wrong invitations be slowed down?** The ticket gives no limit, so a stranger can try phrases as fast as the server answers. A long phrase is safe from that, and a common word of eight letters isn't.
 
 ## Rules that must always hold
 1. A ship steers only by what it saw and the chart it sailed with.
@@ -18,19 +12,29 @@
 6. A chart that has been issued and a night that has been reported never change.
 7. No ship runs aground unless it mistook one light for another.
 8. A coast that has a harbor master never loses its last one, even if two try to leave at once.
+9. While an invitation is set, nobody joins without it.
+10. Only I or the harbor master can remove my account, and removing it takes nothing from my tower and gives it no more hours.
 
 ## Other rules
+- A coast has twelve towers, one to a supporter. A thirteenth can watch, but has to wait for a tower to be given up.
+- Two towers may show the same pattern, and their keepers are told. `*-*-` is the same pattern as `*-`.
+- Night falls at midnight UTC, and whenever the harbor master calls it.
+- A glimpse gives the light's exact bearing and distance, so one recognized light fixes a ship's place.
+- Fog and tide may spoil a night even on a finished coast.
+- The harbor master may keep a tower too, and may work on each free tower in turn.
 - A keeper's login name is shown to other members.
 - The harbor master's account is made once for each name in `HARBOR_MASTER`. A new `HARBOR_MASTER_PASSWORD` doesn't change its password, and if the account is deleted, it takes a new name to make another.
 - The last harbor master's `DELETE /me` is refused before any password is asked for or checked.
+- While `INVITATION` is set, a join without exactly that text gets 403 `not_invited`, whatever else is wrong with its body. Spaces and capitals count. The phrase's least length is eight characters, and not bytes. The harbor master's account is made without it.
+- The harbor master may remove any member who isn't a harbor master, by any spelling of the name that would log in. That isn't a ban: they can join again if joining is open, or if they know the phrase.
 - A tower keeps its light and its remaining hours when it's freed, and goes on shining without a keeper.
-- A keeper can't give up a tower that has been worked on today. The harbor master can free it, and so does deleting the account. The harbor master may keep a tower too, and so can work on each free tower in turn.
+- A keeper can't give up a tower that has been worked on today. The harbor master can free it, and so does deleting the account.
 - Setting the pattern or the sectors that a tower already has takes no hours.
 - A pattern is shown in its shortest form, from the beat that puts the most light first, so `-*--**` comes back as `**-*--`.
 - A sector is named for where the ship lies from the tower, so `s` is seen from the south.
 - A line of sight that grazes a corner of land is blocked. Reefs hide nothing, and no height sees over land.
 - A chart is refused if no light has changed since the last one. Edition 0 is the old survey, which has no lights.
 - A ship counts a glimpse against a charted light only within that light's charted range and color, and where no land would hide it. So a longer range does little until it's charted.
-- A lookout catches at most one glimpse in a watch, of any one light in sight, and knows its bearing and distance. A night has 36 watches.
+- A lookout catches at most one glimpse in a watch, of any one light in sight. A night has 36 watches.
 - A ship that hasn't arrived or grounded by dawn counts as having waited offshore. If she was under way in the last watch, her story says that she was still making for harbor, and blames no light. Each night has a new fleet.
 - Nights fall whether or not anyone plays. If the server was down over several midnights, just one night falls.
