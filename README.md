@@ -30,6 +30,12 @@ One small light brings few ships in. It takes most of the towers, and about a we
 
 ## Keep the coast
 
+**Set an invitation,** or one stranger can join twelve times and take every tower. With
+`INVITATION='keep the lamps lit'`, `POST /join` needs a field `invitation` with exactly that text, and
+otherwise gets 403 `not_invited`. The phrase has to have at least eight characters, or the server won't
+start. Choose a long one, since wrong guesses aren't slowed down. It may change at each start, and
+those who have joined log in without it.
+
 **Replace a harbor master.** The last one can't leave: `DELETE /me` gets 409 `last_harbor_master`. If
 the password leaks, start the server with a new `HARBOR_MASTER` name, which no member has, and a new
 password. Then log in to the old account, and delete it with `DELETE /me`.
@@ -59,7 +65,7 @@ pattern, and its range is the lesser of its horizon and its lamps' reach.
 
 | Route | Who | What |
 |-|-|-|
-| `POST /join`, `POST /login` | anyone | Send `name` and `password`, and get a bearer token |
+| `POST /join`, `POST /login` | anyone | Send `name` and `password`, and get a bearer token. Joining may take an `invitation` too |
 | `POST /logout`, `DELETE /me` | members | Leave. After ten minutes, deleting an account takes its `password` |
 | `GET /coast`, `/coast/map.svg` | anyone | The day, the harbors and the map, or a picture of where the lights reach |
 | `GET /towers`, `/towers/:site` | members | Keepers, work done and what the next job costs |
@@ -119,6 +125,10 @@ panic, and those about stored data trust the library's store and sign-in.
   and then costs nothing. A night gives every tower its six hours back, and leaves the rest of it alone.
   That each route asks for the right job, and lets the keeper in, is only tested.
 
+**Joining**
+- Nobody signs up before the invitation has admitted them, and one that's set admits its exact phrase
+  and nothing else. Reading the setting and the request's field is only tested.
+
 **Every route and background job.** These are also checked on every change, as the server runs.
 - Nobody but its keeper works on a tower, and nobody but its keeper or the harbor master frees it.
 - All work comes out of the day's six hours, no storey or lamp is taken down, and a pattern is never
@@ -138,6 +148,7 @@ Besides what's named above:
   navigator with a true chart never mistakes a light.
 - One tower to a supporter, and that the coast never loses its last harbor master. Both are also
   checked on every change.
+- That the invitation's phrase is in no reply, log or stored file.
 - When night falls, who may call one, who may read what, and the count of perfect nights.
 - The pictures, requests that race, and recovery from crashes and disk faults.
 - That the routes put all of this together. A test plays ten days of drawn work, charts and nights over

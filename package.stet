@@ -12,3 +12,5 @@ limits src/main.stet
   nobody may use members.delete_account, members.disable
   // So that an account is only changed by its owner, or by someone who outranks them.
   nobody may use members.allowed_by_app
+  // So that the invitation's phrase can't reach a reply or the log.
+  only src/invitation may use settings.Secret.expose

@@ -1,9 +1,12 @@
 // Signing up, logging in and leaving.
+import error
+import settings
 import server/account
 import server/http { Anyone, NoLimit, Request, Response, SignedIn }
 import server/members
 import server/verbs { Verbs }
 import ./access
+import ./invitation { Invitation }
 import ./state { database, State }
 
 pub fn add_routes(edit router: http.Router<Text>) {
@@ -21,6 +24,19 @@ pub fn add_routes(edit router: http.Router<Text>) {
 
 // server/members limits these two itself.
 fn join(_: Anyone<NoLimit>, request: Request) -> Response {
+  claim before members.sign_up_by_name(_, _) { Invitation.admits returned true }
+
+  // A body that can't be read has no invitation in it.
+  offered = account.text_if_sent(request, "invitation") catch error.Error { status: 400
+      | 415, .. } {
+    none
+  }
+
+  // This comes first, or the sign-up's 409 would tell a stranger which names are taken.
+  if not settings.Given<Invitation>.get().admits(offered) {
+    fail error.new(403, "Ask the group for its invitation.", code: "not_invited")
+  }
+
   members.sign_up_by_name(request, database)
 }
 

@@ -4,6 +4,7 @@
 import cores
 import settings
 import system
+import server/account
 import server/auth
 import server/config
 import server/http
@@ -11,10 +12,14 @@ import server/members
 import server/saved_state
 import ./accounts
 import ./charts
+import ./invitation
 import ./maps
 import ./nights
 import ./state { database, harbor_master_role }
 import ./towers
+
+// So there's no way to sign up that goes round the invitation.
+claim never uses account.sign_up_with_rules except [accounts.join]
 
 fn add_routes(edit router: http.Router<Text>) {
   accounts.add_routes(edit router)
@@ -31,6 +36,7 @@ fn sign_in(request: http.SignInRequest) -> auth.SignIn<Text> {
 
 // HOSTS lists the names that the server answers to, and DATA is the folder for its data.
 // HARBOR_MASTER and HARBOR_MASTER_PASSWORD create the harbor master's account.
+// INVITATION, if it's set, is the phrase that it takes to join.
 fn main() {
   system.private_file_modes()  // so that this machine's other users can't read what it saves
   host = settings.host("HOST") else "127.0.0.1"
@@ -44,7 +50,8 @@ fn main() {
 
   // Check the settings first, since opening the data may upgrade it, and that can't be undone.
   http_config.validate(host)
-  with saved_state.Store = database.open() {
+  invited = invitation.from_settings()
+  with saved_state.Store = database.open(), settings.Given = settings.give(invited) {
     members.add_admin_from_env(
       "HARBOR_MASTER",
       "HARBOR_MASTER_PASSWORD",

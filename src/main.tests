@@ -4,7 +4,10 @@ import random
 import tasks
 import server/access_test { Customer }
 import server/request_search
-import server/scenarios { Reply, TestClient, anonymous, as_user, day, kill, start, wait }
+import server/scenarios {
+  Reply, TestClient, anonymous, as_user, checkpoint, count_files_containing, day, kill, run_command,
+  start, start_command, wait,
+}
 import ./model
 
 fn with_server(scenario: fn()) {
@@ -185,6 +188,104 @@ test "whoever leaves at once, a harbor master remains, and nobody else is held b
     start([])
     in_office = masters.count(master => master.post("/nights", "").status() == 201)
     expect in_office == max(masters.size - leaving, 1)
+  })
+}
+
+fn join_with(name: Str, phrase: Str?) -> Reply {
+  var body = json.object().put("name", name).put("password", "{name} password")
+  if phrase is some(text) { body = body.put("invitation", text) }
+  anonymous().post("/join", body.finish())
+}
+
+fn login_status(name: Str) -> Int {
+  body = json.object().put("name", name).put("password", "{name} password").finish()
+  anonymous().post("/login", body).status()
+}
+
+test "while an invitation is set, it takes exactly that phrase to join" with scenarios {
+  with_server(() => {
+    since = checkpoint()
+    start(["INVITATION=keep the lamps lit"])
+    wrong: List<Text?> = [
+      none,
+      "",
+      "Keep the lamps lit",
+      "keep the lamps",
+      "keep the lamps lit ",
+      " keep the lamps lit",
+      "keep the lamps lit\0",
+    ]
+    var replies = wrong.map(phrase => join_with("ann", phrase))
+    expect replies.all(reply => refusal(reply) == "403 not_invited")
+    expect login_status("ann") == 401
+
+    joined = join_with("ann", "keep the lamps lit")
+    expect joined.status() == 200
+      and as_user("ann").with_login(joined).get("/towers").status() == 200
+    (uninvited, taken) = (join_with("ann", none), join_with("ann", "keep the lamps lit"))
+    expect refusal(uninvited) == "403 not_invited" and refusal(taken) == "409 taken"
+
+    form =
+      anonymous().post("/join", "name=bo&password=bo+password&invitation=keep+the+lamps+lit", :form)
+    expect form.status() == 200
+
+    replies += [joined, uninvited, taken, form]
+    expect not replies.any(reply => reply.contains("the lamps"))
+    expect since.places_reached("the lamps").is_empty() and count_files_containing("the lamps") == 0
+  })
+}
+
+test "an invitation that isn't text is refused if one is needed, and otherwise ignored"
+    with scenarios {
+  with_server(() => {
+    value = each("null", "12345678", "true", `["12345678"]`, `{"a":1}`, `"\u0000"`)
+    body = `{"name":"ann","password":"ann password","invitation":` + value + "}"
+    expect anonymous().post("/join", body).status() == 200
+
+    start(["INVITATION=12345678"])
+    expect refusal(anonymous().post("/join", body)) == "403 not_invited"
+    expect refusal(anonymous().post("/join", value)) == "403 not_invited"
+  })
+}
+
+test "the invitation may change at each start, and those who have joined stay" with scenarios {
+  with_server(() => {
+    // A command's variables last only as long as it does, so the last start has no INVITATION.
+    kill()
+    first = start_command("PORT=8090 DATA=data INVITATION='keep the lamps lit'")
+    wait(1m)
+    ann = as_user("ann").with_login(join_with("ann", "keep the lamps lit"))
+    first.signal(:term)
+    expect first.wait_for_exit(1m) == 0
+
+    second = start_command("PORT=8090 DATA=data INVITATION='a new tide rises'")
+    wait(1m)
+    expect ann.get("/towers").status() == 200 and login_status("ann") == 200
+    expect refusal(join_with("bo", "keep the lamps lit")) == "403 not_invited"
+    expect join_with("bo", "a new tide rises").status() == 200
+    second.signal(:term)
+    expect second.wait_for_exit(1m) == 0
+
+    start([])
+    expect join_with("cy", none).status() == 200 and join_with("di", "a wrong one").status() == 200
+  })
+}
+
+test "with an invitation of under eight characters, the server says so and touches no data"
+    with scenarios {
+  scenarios.run(main, autostart: false, () => {
+    phrase = each("", "lantern", "fyrtårn")  // The last has eight bytes.
+    refused = run_command(
+      "DATA=data HARBOR_MASTER=master HARBOR_MASTER_PASSWORD='master password' INVITATION={phrase}"
+    )
+    expect refused.exit_code == 2
+    expect refused.stderr.contains("INVITATION: has to have at least 8 characters")
+    expect phrase == "" or not (refused.stdout + refused.stderr).contains(phrase)
+    expect count_files_containing("") == 0
+
+    start(["INVITATION=lanterns"])
+    expect join_with("ann", "lanterns").status() == 200
+    expect count_files_containing("") > 0
   })
 }
 
