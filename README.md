@@ -36,6 +36,10 @@ otherwise gets 403 `not_invited`. The phrase has to have at least eight characte
 start. Choose a long one, since wrong guesses aren't slowed down. It may change at each start, and
 those who have joined log in without it.
 
+**Remove a member** as the harbor master, with `DELETE /members/:name`. Their tokens and password stop
+working, and their name and tower are free at once. The tower keeps its light and its hours. To keep
+them from joining again, change the invitation first.
+
 **Replace a harbor master.** The last one can't leave: `DELETE /me` gets 409 `last_harbor_master`. If
 the password leaks, start the server with a new `HARBOR_MASTER` name, which no member has, and a new
 password. Then log in to the old account, and delete it with `DELETE /me`.
@@ -67,6 +71,7 @@ pattern, and its range is the lesser of its horizon and its lamps' reach.
 |-|-|-|
 | `POST /join`, `POST /login` | anyone | Send `name` and `password`, and get a bearer token. Joining may take an `invitation` too |
 | `POST /logout`, `DELETE /me` | members | Leave. After ten minutes, deleting an account takes its `password` |
+| `DELETE /members/:name` | harbor master | Remove a member who isn't a harbor master, and free their tower |
 | `GET /coast`, `/coast/map.svg` | anyone | The day, the harbors and the map, or a picture of where the lights reach |
 | `GET /towers`, `/towers/:site` | members | Keepers, work done and what the next job costs |
 | `POST /towers/:site/keeper` | members | Adopt a free tower |
@@ -125,9 +130,11 @@ panic, and those about stored data trust the library's store and sign-in.
   and then costs nothing. A night gives every tower its six hours back, and leaves the rest of it alone.
   That each route asks for the right job, and lets the keeper in, is only tested.
 
-**Joining**
+**Members**
 - Nobody signs up before the invitation has admitted them, and one that's set admits its exact phrase
   and nothing else. Reading the setting and the request's field is only tested.
+- Freeing a removed member's tower leaves every tower's work and hours as they were, and every other
+  keeper in place. That it's done by the time of the harbor master's reply is only tested.
 
 **Every route and background job.** These are also checked on every change, as the server runs.
 - Nobody but its keeper works on a tower, and nobody but its keeper or the harbor master frees it.
@@ -148,6 +155,8 @@ Besides what's named above:
   navigator with a true chart never mistakes a light.
 - One tower to a supporter, and that the coast never loses its last harbor master. Both are also
   checked on every change.
+- That only its owner or the harbor master removes an account, which the library also checks on every
+  removal, and that its tokens and password then stop working.
 - That the invitation's phrase is in no reply, log or stored file.
 - When night falls, who may call one, who may read what, and the count of perfect nights.
 - The pictures, requests that race, and recovery from crashes and disk faults.

@@ -1,7 +1,7 @@
 // Who may do what. Each function fails with the refusal that the caller should get.
 
 import error
-import server/members { Members }
+import server/members { Member, Members }
 import server/saved_state { Tx }
 import ./restoration { hours_per_day }
 import ./sites { Site }
@@ -49,4 +49,16 @@ pub fn check_may_leave(everyone: Members, role: Int) {
   if role >= harbor_master_role and count_harbor_masters(everyone) <= 1 {
     fail error.conflict("The coast needs another harbor master first.", code: "last_harbor_master")
   }
+}
+
+pub fn member_to_remove(tx: Tx, name: Str) -> Member {
+  if tx.role < harbor_master_role { fail error.forbidden() }
+
+  // `by_name` would miss anyone whose name is an email address, since none is confirmed here.
+  member = error.found(tx.members.any_by_name(name))
+  if member.role >= harbor_master_role {
+    fail error.new(403, "A harbor master can only leave, and can't be removed.", code: "outranked")
+  }
+
+  member
 }

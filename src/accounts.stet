@@ -1,16 +1,19 @@
-// Signing up, logging in and leaving.
+// Signing up, logging in, leaving and being removed.
 import error
 import settings
 import server/account
-import server/http { Anyone, NoLimit, Request, Response, SignedIn }
+import server/http { Anyone, NoLimit, Request, Response, SignedIn, Staff, WithSlashes }
 import server/members
 import server/verbs { Verbs }
 import ./access
 import ./invitation { Invitation }
-import ./state { database, State }
+import ./state { database }
 
 pub fn add_routes(edit router: http.Router<Text>) {
   router.write("POST /logout", log_out)
+
+  // The * makes a name with a %2F an unknown one, and not a bad path.
+  router.write("DELETE /members/:name*", remove)
 
   // These hash a password, so they get a longer time limit.
   router.with(members.slow, group => {
@@ -19,7 +22,8 @@ pub fn add_routes(edit router: http.Router<Text>) {
     group.write("DELETE /me", leave)
   })
 
-  members.on_removed(edit router, database, State.remove_member)
+  // The library makes this change as the removed member.
+  members.on_removed(edit router, database, (state, tx, _) => state.remove_member(tx.user_id))
 }
 
 // server/members limits these two itself.
@@ -58,6 +62,18 @@ fn leave(caller: SignedIn<Text>, request: Request) -> Response {
     access.check_may_leave(tx.members, tx.role)
     tx.allow_when_full()
     members.remove_account(edit tx, tx.user_id, members.as_self(), database)
+    http.empty(204)
+  })
+}
+
+fn remove(caller: Staff<Text>, request: Request, name: WithSlashes) -> Response {
+  database.write(request, caller, (state, tx) => {
+    member = access.member_to_remove(tx, name.text)
+    tx.allow_when_full()
+    members.remove_account(edit tx, member.id, members.as_staff(caller), database)
+
+    // `on_removed` would do this too, but only after the reply.
+    state.remove_member(member.id)
     http.empty(204)
   })
 }

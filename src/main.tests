@@ -164,6 +164,7 @@ test "a harbor master is replaced by appointing another, and deleting the old ac
     expect refusal(master.delete("/me")) == "409 last_harbor_master"
 
     warden = appoint("warden")
+    expect warden.delete("/members/master").status() == 403
     expect master.delete("/me").status() == 403  // An old session needs the password.
     expect master.call("DELETE", "/me", `{"password":"a wrong guess"}`).status() == 403
     expect log_in("master").delete("/me").status() == 204
@@ -357,6 +358,123 @@ test "jobs that are sent at once can't overspend the day" with scenarios {
     )
     expect statuses.sorted() == [200, 200, 409]
     expect ann.get("/towers/gull_ness").int_at("lamps") == 2
+  })
+}
+
+test "a removed member is shut out, and their tower is free at once, just as they left it"
+    with scenarios {
+  with_server(() => {
+    (ann, bo, master) = (sign_up("ann"), sign_up("bo"), log_in("master"))
+    expect adopt(ann, "st_orrin").status() == 200
+    expect ann.post("/towers/st_orrin/lamps", "").status() == 200
+    expect set_pattern(ann, "st_orrin", "*--").int_at("hours_left") == 3
+
+    expect master.delete("/members/ANN").status() == 204
+    tower = master.get("/towers/st_orrin")
+    expect tower.json_at("keeper") == "null" and tower.int_at("lamps") == 1
+    expect tower.text_at("pattern") == "*--" and tower.int_at("hours_left") == 3
+    expect ann.get("/towers").status() == 401 and login_status("ann") == 401
+
+    kill()
+    start([])
+    expect ann.get("/towers").status() == 401 and login_status("ann") == 401
+    expect adopt(bo, "st_orrin").status() == 200
+    expect bo.post("/towers/st_orrin/storeys", "").int_at("hours_left") == 1
+    expect refusal(bo.post("/towers/st_orrin/lamps", "")) == "409 not_enough_hours"
+  })
+}
+
+test "only the harbor master removes a member, and never a harbor master" with scenarios {
+  with_server(() => {
+    (ann, bo, master) = (sign_up("ann"), sign_up("bo"), log_in("master"))
+    expect adopt(ann, "st_orrin").status() == 200
+    for name in ["ann", "nobody", "master", "a%2Fb"] {
+      expect [anonymous(), ann, bo].map(caller => caller.delete("/members/{name}").status())
+        == [401, 403, 403]
+    }
+
+    expect master.delete("/members/nobody").status() == 404
+    expect master.delete("/members/master").status() == 403
+    wait(1m)
+    expect ann.get("/towers/st_orrin").text_at("keeper") == "ann"
+  })
+}
+
+test "a removed member's name is free again, and brings no tower with it" with scenarios {
+  with_server(() => {
+    master = log_in("master").with_header("idempotency-key", "remove ann")
+    expect adopt(sign_up("ann"), "st_orrin").status() == 200
+    expect master.delete("/members/ann").status() == 204
+
+    ann = sign_up("ann")
+    expect not ann.get("/towers").contains(`"keeper":"ann"`)
+    expect refusal(ann.post("/towers/st_orrin/lamps", "")) == "403 not_your_tower"
+    expect adopt(ann, "gull_ness").status() == 200
+
+    // A retry of the removal is answered as before, and spares the new account.
+    expect master.delete("/members/ann").status() == 204
+    wait(1m)
+    expect ann.get("/towers/gull_ness").text_at("keeper") == "ann"
+  })
+}
+
+test "no choice of name saves a member from removal, by any spelling that logs in" with scenarios {
+  with_server(() => {
+    name = each("ann@example.com", "Émile", "a b", "a%2Fb", "a?b#c", "a\\b", "...")
+    spelling = each(name, name.upper_ascii(), name.replace("É", "é"), " {name} ")
+    expect join_with(name, none).status() == 200
+    login = json.object().put("name", spelling).put("password", "{name} password").finish()
+    expect anonymous().post("/login", login).status() == 200
+
+    expect log_in("master").delete("/members/{spelling.percent_encode()}").status() == 204
+    expect login_status(name) == 401
+  })
+}
+
+test "a removal changes no chart, no past night and no other tower" with scenarios {
+  with_server(() => {
+    (_, bo) = (light_up("ann", "st_orrin", "*--"), light_up("bo", "far_ness", "**-"))
+    master = log_in("master")
+    expect master.post("/charts", "").status() == 201 and master.post("/nights", "").status() == 201
+    paths = ["/charts", "/charts/1", "/nights", "/nights/1", "/towers/far_ness"]
+    before = paths.map(path => bo.get(path).body)
+
+    expect master.delete("/members/ann").status() == 204
+    wait(1m)
+    expect paths.map(path => bo.get(path).body) == before
+  })
+}
+
+test "a member who acts as they're removed is left with no tower and no way in" with scenarios {
+  with_server(() => {
+    (ann, master) = (sign_up("ann"), log_in("master"))
+    replies = simulate(only: [], () => tasks.map_index(3, at => match at {
+      0 => {
+        expect master.delete("/members/ann").status() == 204
+        master.get("/towers/st_orrin")
+      }
+      1 => adopt(ann, "st_orrin")
+      else => anonymous().post("/login", "name=ann&password=ann+password", :form)
+    }))
+
+    (tower, adoption, login) = (replies[0], replies[1], replies[2])
+    expect tower.json_at("keeper") == "null"
+    expect master.get("/towers/st_orrin").json_at("keeper") == "null"
+    expect adoption.status() is 200 | 401
+    expect login.status() == 401 or as_user("ann").with_login(login).get("/towers").status() == 401
+  })
+}
+
+test "whatever fails, a member and their hold on a tower go together" with scenarios {
+  with_server(() => {
+    (ann, master) = (light_up("ann", "st_orrin", "*--"), log_in("master"))
+    removal = simulate(() => master.delete("/members/ann"))
+
+    tower = master.get("/towers/st_orrin")
+    is_free = tower.json_at("keeper") == "null"
+    expect ann.get("/towers").status() == if is_free { 401 } else { 200 }
+    expect is_free or removal.end is not :status(204)
+    expect tower.int_at("range") == 6 and tower.int_at("hours_left") == 1
   })
 }
 

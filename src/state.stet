@@ -120,11 +120,21 @@ spec fn State.could_end_in(self, night: Night) -> Bool {
   }
 }
 
-// Frees a removed member's tower. The library calls it as that member.
-pub fn State.remove_member(edit self, edit tx: Tx, _member_id: Str) {
+// Frees a removed member's tower.
+pub fn State.remove_member(edit self, member_id: Str) {
+  // No tower loses anything or gains an hour, and no other keeper is relieved.
+  claim every name: Text {
+    match ((old @towers).row(name), @towers.row(name)) {
+      (some(was), some(now)) => now.works == was.works
+        and now.hours_left == was.hours_left
+        and now.keeper == if was.is_kept_by(member_id) { none } else { was.keeper }
+      (was, now) => was is none and now is none
+    }
+  }
+
   // A new table won't compile until it's listed here.
   State { towers: _, charts: _, nights: _, day: _ } = self
-  (name, tower) = @towers.find(it => it.keeper, tx.user_id) else return
+  (name, tower) = @towers.find(it => it.keeper, member_id) else return
   @towers.put(name, Tower { ..tower, keeper: none })
 }
 
