@@ -131,8 +131,9 @@ panic, and those about stored data trust the library's store and sign-in.
   That each route asks for the right job, and lets the keeper in, is only tested.
 
 **Members**
-- Nobody signs up before the invitation has admitted them, and one that's set admits its exact phrase
-  and nothing else. Reading the setting and the request's field is only tested.
+- `POST /join` is the only route that uses the library's sign-up by password, and it signs nobody up
+  before the invitation has admitted them. One that's set admits its exact phrase, and nothing else.
+  Reading the setting and the request's field, and passing them to that check, is only tested.
 - Freeing a removed member's tower leaves every tower's work and hours as they were, and every other
   keeper in place. That it's done by the time of the harbor master's reply is only tested.
 

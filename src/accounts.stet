@@ -30,18 +30,17 @@ pub fn add_routes(edit router: http.Router<Text>) {
 fn join(_: Anyone<NoLimit>, request: Request) -> Response {
   claim before members.sign_up_by_name(_, _) { Invitation.admits returned true }
 
-  // A body that can't be read has no invitation in it.
-  offered = account.text_if_sent(request, "invitation") catch error.Error { status: 400
-      | 415, .. } {
-    none
-  }
-
   // This comes first, or the sign-up's 409 would tell a stranger which names are taken.
-  if not settings.Given<Invitation>.get().admits(offered) {
+  if not settings.Given<Invitation>.get().admits(offered_invitation(request)) {
     fail error.new(403, "Ask the group for its invitation.", code: "not_invited")
   }
 
   members.sign_up_by_name(request, database)
+}
+
+// A body that can't be read has no invitation in it.
+fn offered_invitation(request: Request) -> Text? {
+  account.text_if_sent(request, "invitation") catch error.Error { status: 400 | 415, .. } { none }
 }
 
 fn log_in(_: Anyone<NoLimit>, request: Request) -> Response {
