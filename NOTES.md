@@ -25,7 +25,7 @@
 - A keeper's login name is shown to other members.
 - The harbor master's account is made once for each name in `HARBOR_MASTER`. A new `HARBOR_MASTER_PASSWORD` doesn't change its password, and if the account is deleted, it takes a new name to make another.
 - The last harbor master's `DELETE /me` is refused before any password is asked for or checked.
-- While `INVITATION` is set, a join without exactly that text gets 403 `not_invited`, whatever else is wrong with its body. Spaces and capitals count. The phrase's least length is eight characters, and not bytes. The harbor master's account is made without it.
+- While `INVITATION` is set, a join without exactly that text gets 403 `not_invited`, even if its body is malformed. One over the size limit gets 413. Spaces and capitals count. The phrase's least length is eight characters, and not bytes. The harbor master's account is made without it.
 - The harbor master may remove any member who isn't a harbor master, even one whose name is an email address. As at login, capitals and spaces around the name don't matter. A path that can't be read, such as one with a control character, gets 400 from any caller.
 - A tower keeps its light and its remaining hours when it's freed, and goes on shining without a keeper.
 - A keeper can't give up a tower that has been worked on today. The harbor master can free it, and so does deleting or removing the account.
