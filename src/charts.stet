@@ -15,12 +15,12 @@ pub fn add_routes(edit router: http.Router<Text>) {
 
 data LatestReply is Json { latest: Chart, out_of_date: List<Site> }
 
-// The towers that no longer show what the latest chart says.
+// The towers that a new chart would list differently from the latest one.
 fn out_of_date(state: State) -> List<Site> {
   charted = state.latest_chart().lights
   Site.all.filter(site => {
     charted.filter(light => light.site == site)
-      != state.lights().filter(light => light.site == site)
+      != state.lights_to_chart().filter(light => light.site == site)
   })
 }
 
@@ -43,7 +43,7 @@ fn issue(caller: Staff<Text>, request: Request) -> Response {
     }
 
     edition = state.latest_chart().edition + 1
-    issued = Chart { edition, issued_on_day: state.day, lights: state.lights() }
+    issued = Chart { edition, issued_on_day: state.day, lights: state.lights_to_chart() }
     state.charts.insert(edition, issued)
     Created(issued).respond()
   })

@@ -606,6 +606,74 @@ test "anyone can see the coast, and a night's map has its lights and ships" with
   })
 }
 
+data Players { ann: TestClient, bo: TestClient, cy: TestClient, di: TestClient, master: TestClient }
+
+// Plays into day 2. Ann lights Gull Ness, Bo The Maiden and Cy St Orrin, and all are charted. Di
+// keeps nothing.
+fn play_opening() -> Players {
+  (ann, bo, cy, master) = (sign_up("ann"), sign_up("bo"), sign_up("cy"), log_in("master"))
+  for (keeper, site, lamps, pattern) in [
+    (ann, "gull_ness", 2, "**--"),
+    (bo, "the_maiden", 1, "*--"),
+    (cy, "st_orrin", 1, "***-"),
+  ] {
+    expect adopt(keeper, site).status() == 200
+    for _ in 0..lamps {
+      expect keeper.post("/towers/{site}/lamps", "").status() == 200
+    }
+
+    expect set_pattern(keeper, site, pattern).status() == 200
+  }
+
+  go_to_day(master, 2)
+  for _ in 0..2 {
+    expect ann.post("/towers/gull_ness/storeys", "").status() == 200
+  }
+
+  expect master.post("/charts", "").int_at("edition") == 1
+  Players { ann, bo, cy, di: sign_up("di"), master }
+}
+
+fn go_to_day(master: TestClient, wanted: Int) {
+  for _ in master.get("/coast").int_at("day")..wanted {
+    expect master.post("/nights", "").status() == 201
+  }
+}
+
+// The JSON of each named field of a 200 reply. Spaces separate the names, and the values.
+fn fields(reply: Reply, names: Str) -> Text {
+  expect reply.status() == 200
+  names.words().map(name => reply.json_at(name)).join(" ")
+}
+
+test "each night's soot takes a mile off the lamps' reach, down to six" with scenarios {
+  with_server(() => {
+    Players { ann, master, .. } = play_opening()
+    for (today, expected) in [
+      (2, "1 8 8 5"),
+      (3, "2 7 7 4"),
+      (5, "4 6 6 4"),
+      (9, "8 6 6 4"),
+      (10, "8 6 6 4"),
+    ] {
+      go_to_day(master, today)
+      expect fields(ann.get("/towers/gull_ness"), "soot lamp_reach range colored_range") == expected
+    }
+
+    expect fields(ann.get("/towers/far_ness"), "soot lamp_reach") == "0 0"
+  })
+}
+
+test "charts ignore soot" with scenarios {
+  with_server(() => {
+    master = play_opening().master
+    expect fields(master.get("/charts/1"), "lights.0.range lights.0.colored_range") == "9 6"
+    go_to_day(master, 3)
+    expect master.get("/charts").json_at("out_of_date") == "[]"
+    expect refusal(master.post("/charts", "")) == "409 nothing_new"
+  })
+}
+
 // A keeper with a lit tower, on a coast that has a chart and a night behind it.
 fn set_up_keeper(name: Str) -> Customer {
   site = if name == access_test.names[0] { "st_orrin" } else { "cape_sorrow" }
@@ -712,14 +780,13 @@ test "ten days of drawn work, charts and nights agree with a plain model" (seed:
         // date.
         if rng.below(12) == 0 and master.get("/charts").int_at("out_of_date.size") > 0 {
           expect master.post("/charts", "").int_at("edition") == editions.size
-          editions.push(standing)
+          editions.push(standing.map(tower => tower.as_charted()))
           issue_days.push(today)
         }
       }
 
       night = master.post("/nights", "")
       air = model.Fog.from_name(night.text_at("weather.fog")) else panic("not a fog")
-      for edit tower in standing { tower.hours_left = 6 }
       for ship in 1..=12 {
         logbook = json.decode<model.Logbook>(master.get("/nights/{today}/ships/{ship}").body)
         vessel = model.Vessel.from_name(logbook.ship.vessel) else panic("not a vessel")
@@ -727,6 +794,8 @@ test "ten days of drawn work, charts and nights agree with a plain model" (seed:
         expect logbook.ship.chart_edition == edition
         expect_true_sightings(logbook, air, standing, editions[edition])
       }
+
+      for edit tower in standing { tower.pass_night() }
     }
   })
 }

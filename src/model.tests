@@ -15,6 +15,7 @@ pub data Tower {
   pattern: Text = "",
   seaward: Text = "white",
   hours_left: Int = 6,
+  soot: Int = 0,
 }
 
 pub type Job = storey | lamp | pattern(Text) | seaward(Text)
@@ -46,6 +47,13 @@ pub fn Tower.work(edit self, job: Job) -> Bool {
   true
 }
 
+pub fn Tower.pass_night(edit self) {
+  if @lamps > 0 and @pattern != "" and @soot < 8 { @soot += 1 }
+  @hours_left = 6
+}
+
+pub fn Tower.as_charted(self) -> Tower { Tower { ..self, soot: 0 } }
+
 // What a logbook's JSON says, as a client reads it.
 pub data Logbook is Json { ship: Ship, watches: List<Watch> }
 pub data Ship { vessel: Text, chart_edition: Int }
@@ -76,7 +84,12 @@ pub table Vessel | days_at_sea: Int {
 pub fn Tower.could_give(self, sighting: Sighting, east: Int, south: Int, fog: Fog) -> Bool {
   is_seaward = F64(east).atan2(F64(south)).to_degrees().abs() < 67.5
   color: Text = if is_seaward { @seaward } else { "white" }
-  reach = if color == "white" { 3 * (@lamps + 1) } else { 2 * (@lamps + 1) }
+  var reach = 3 * (@lamps + 1)
+  for _ in 0..@soot {
+    if reach > 6 { reach -= 1 }
+  }
+
+  if color != "white" { reach = 2 * reach / 3 }
   range = min(reach, 3 + @cliff + 2 * @storeys)
   @lamps > 0
     and color != "dark"

@@ -3,11 +3,13 @@
 import ./light { Light, Sectors }
 import ./pattern { Pattern }
 import ./sites { Site }
+import ./upkeep { Condition, Soot }
 
 pub const hours_per_day = 6
 pub const max_level = 5
 const pattern_hours = 1
 const sectors_hours = 2
+const least_reach = 6  // in miles, however much soot there is
 
 pub type Hours = Int where 0 <= it <= hours_per_day
 pub type Level = Int where 0 <= it <= max_level
@@ -91,34 +93,35 @@ table hours_to_build(level: Level) -> Int {
 // How far the tower can be seen before the curve of the sea hides it.
 pub fn Works.horizon(self, site: Site) -> Int { 3 + site.cliff + 2 * @storeys }
 
-// How far the lamps shine through clear glass.
-pub fn Works.lamp_reach(self) -> Int {
-  if @lamps == 0 { 0 } else { 3 + 3 * @lamps }
+// How far the lamps shine in a white sector.
+pub fn Works.lamp_reach(self, soot: Soot) -> Int {
+  if @lamps == 0 { 0 } else { max(3 + 3 * @lamps - soot, least_reach) }
 }
 
 // A tower is lit once it has a lamp and a pattern.
-pub fn Works.light(self, site: Site) -> Light? {
+pub fn Works.light(self, site: Site, condition: Condition = Condition {}) -> Light? {
   claim every light: Light {
-    (result == some(light)) == (light.site == site and @earns(light))
+    (result == some(light)) == (light.site == site and @earns(light, condition))
   }
 
   if @lamps == 0 { return none }
+  reach = @lamp_reach(condition.soot)
   Light {
     site,
     pattern: try @pattern,
-    range: min(@horizon(site), @lamp_reach()),
-    colored_range: min(@horizon(site), @lamp_reach() * 2 / 3),
+    range: min(@horizon(site), reach),
+    colored_range: min(@horizon(site), reach * 2 / 3),
     sectors: @sectors,
   }
 }
 
-// Whether this is the light that README.md promises for these works, at the light's site.
-pub spec fn Works.earns(self, light: Light) -> Bool {
+// Whether this is the light that README.md promises for these works in this condition, at its site.
+pub spec fn Works.earns(self, light: Light, condition: Condition) -> Bool {
   horizon = 3 + light.site.cliff + 2 * @storeys
-  reach = 6 + 3 * (@lamps - 1)
+  reach = 6 + max(3 * (@lamps - 1) - condition.soot, 0)
   @lamps > 0
     and @pattern == some(light.pattern)
     and @sectors == light.sectors
     and light.range == min(horizon, reach)
-    and light.colored_range == min(horizon, reach - reach / 3)
+    and light.colored_range == min(horizon, reach - reach.ceil_div(3))
 }

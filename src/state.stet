@@ -7,6 +7,7 @@ import ./light { Light }
 import ./night { Night, simulate_night }
 import ./restoration { Hours, hours_between, hours_per_day, Works }
 import ./sites { Site }
+import ./upkeep { Condition, max_soot }
 
 pub const harbor_master_role = 1
 
@@ -17,10 +18,33 @@ pub data Tower {
   keeper: Keeper? = none,
   works: Works = Works {},
   hours_left: Hours = hours_per_day,
+  condition: Condition = Condition {},
 }
 
 pub fn Tower.is_kept_by(self, member_id: Str) -> Bool {
   @keeper is some(keeper) and keeper.id == member_id
+}
+
+fn Tower.light(self, site: Site) -> Light? { @works.light(site, @condition) }
+
+// A chart lists a light as if it were clean.
+fn Tower.light_to_chart(self, site: Site) -> Light? { @works.light(site) }
+
+fn Tower.shines(self) -> Bool {
+  claim every site: Site { result == (@light(site) is not none) }
+
+  @works.lamps > 0 and @works.pattern is not none
+}
+
+// The tower as it will be after tonight, with the night's wear and a new day's hours.
+fn Tower.at_dawn(take self) -> Tower {
+  claim result.keeper == @keeper and result.works == @works and result.hours_left == 6
+  claim result.condition.soot
+    == @condition.soot + if @shines() and @condition.soot < 8 { 1 } else { 0 }
+
+  var condition = @condition
+  if @shines() { condition.soot = min(condition.soot + 1, max_soot) }
+  Tower { ..self, hours_left: hours_per_day, condition }
 }
 
 pub data TowerIndexes { keeper: store.Index<Text> }
@@ -47,17 +71,29 @@ pub const database = saved_state.Database<State>.new()
 
 pub fn State.tower(self, site: Site) -> Tower { @towers.get(site.name) else Tower {} }
 
+// What really shines tonight.
 pub fn State.lights(self) -> List<Light> {
   claim @shows(result)
 
-  Site.all.filter_map(site => @tower(site).works.light(site))
+  Site.all.filter_map(site => @tower(site).light(site))
 }
 
-// Whether these are all of the lights that the towers' works have earned, and no others.
+// Whether these are all of the lights that the towers give as they stand, and no others.
 spec fn State.shows(self, lights: [Light]) -> Bool {
   every light: Light {
-    lights.has(light) == (@towers.row(light.site.name) is some(tower) and tower.works.earns(light))
+    lights.has(light)
+      == (@towers.row(light.site.name) is some(tower) and tower.works.earns(light, tower.condition))
   }
+}
+
+// What a chart would list if it were issued now.
+pub fn State.lights_to_chart(self) -> List<Light> {
+  claim every light: Light {
+    result.has(light)
+      == (@towers.row(light.site.name) is some(tower) and tower.works.earns(light, Condition {}))
+  }
+
+  Site.all.filter_map(site => @tower(site).light_to_chart(site))
 }
 
 // The chart that a ship took with it if it left port on the evening of `day`.
@@ -92,12 +128,12 @@ spec fn State.was_issued_by(self, edition: Int, day: Int) -> Bool {
 
 pub fn State.latest_chart(self) -> Chart { @chart_on(@day) }
 
-// Sails tonight's ships, and begins the next day with its hours of work.
+// Sails tonight's ships, wears the towers, and begins the next day with its hours of work.
 pub fn State.pass_night(edit self, seed: Int) -> Night {
   claim (old self).could_end_in(result)
   claim @nights.row(old @day) == some(result) and @day == old @day + 1
   claim every name: Text {
-    @towers.row(name) == (old @towers).row(name).map(tower => Tower { ..tower, hours_left: 6 })
+    @towers.row(name) == (old @towers).row(name).map(tower => tower.at_dawn())
   }
 
   perfect_nights = @nights.get(@day - 1)?.perfect_nights_in_a_row else 0
@@ -105,7 +141,7 @@ pub fn State.pass_night(edit self, seed: Int) -> Night {
   @nights.insert(@day, tonight)
   @day += 1
   for name in @towers.all().keys() {
-    _ = @towers.update(name, tower => { tower.hours_left = hours_per_day })
+    _ = @towers.update(name, tower => { tower = tower.at_dawn() })
   }
 
   tonight
@@ -127,6 +163,7 @@ pub fn State.remove_member(edit self, member_id: Str) {
     match ((old @towers).row(name), @towers.row(name)) {
       (some(was), some(now)) => now.works == was.works
         and now.hours_left == was.hours_left
+        and now.condition == was.condition
         and now.keeper == if was.is_kept_by(member_id) { none } else { was.keeper }
       (was, now) => was is none and now is none
     }
@@ -207,14 +244,14 @@ pub State is saved_state.Stored {
     proved require kept_issued_today
 
     true_charts = charts.all_changes(before.charts, (edition, was, now) => match (was, now) {
-      (none, some(issued)) => issued.lights == before.lights()
+      (none, some(issued)) => issued.lights == before.lights_to_chart()
         and issued.edition == edition
         and edition == before.latest_chart().edition + 1
       else => true
     })
 
     kept_true_charts = tx.keeps_rule(
-      "a new chart is the next edition, and shows the lights as they are",
+      "a new chart is the next edition, and lists the lights as a chart should",
       true_charts,
     )
     proved require kept_true_charts

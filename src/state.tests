@@ -74,9 +74,15 @@ test "all work comes out of the day's hours" {
 const half_built = Works { storeys: 2, lamps: 2, pattern: pattern.Pattern.read("*--") }
 
 // Ann has lit Gull Ness, and has no hours left today.
-fn with_one_light() -> State {
+fn with_one_light(condition: Condition = Condition {}) -> State {
   var state = State {}
-  state.towers.put("gull_ness", Tower { ..kept_by("ann"), works: half_built, hours_left: 0 })
+  state.towers.put("gull_ness", Tower {
+    ..kept_by("ann"),
+    works: half_built,
+    hours_left: 0,
+    condition,
+  })
+
   state
 }
 
@@ -126,19 +132,20 @@ test "only the harbor master issues a chart, and never backdates it" {
   expect not is_allowed("ann", state => state.charts.put(2, blank_chart(2, 1)))
 }
 
-test "a new chart is the next edition, and shows the lights as they are" {
-  before = with_one_light()
-  right = Chart { edition: 1, issued_on_day: 1, lights: before.lights() }
+test "a new chart is the next edition, and lists the lights as a chart should" {
+  before = with_one_light(Condition { soot: 2 })
+  right = Chart { edition: 1, issued_on_day: 1, lights: before.lights_to_chart() }
   expect broken_rule(before, "master", state => state.charts.put(1, right)) is none
 
   (edition, wrong) = each(
     (1, blank_chart(1, 1)),
+    (1, Chart { ..right, lights: before.lights() }),
     (1, Chart { ..right, lights: [Light { ..right.lights[0], range: 15 }] }),
     (1, Chart { ..right, edition: 2 }),
     (2, Chart { ..right, edition: 2 }),
   )
   expect broken_rule(before, "master", state => state.charts.put(edition, wrong))
-    == "a new chart is the next edition, and shows the lights as they are"
+    == "a new chart is the next edition, and lists the lights as a chart should"
 }
 
 test "a ship takes the last chart that was issued by the day it sailed" {
@@ -153,10 +160,11 @@ test "a new day only comes after a night" {
 }
 
 test "a new night ends today, and has the lights as they stood" {
-  before = with_one_light()
+  before = with_one_light(Condition { soot: 2 })
   right = before.lights()
   (number, next_day, lights) = each(
     (1, 2, List<Light>()),
+    (1, 2, before.lights_to_chart()),
     (1, 2, right.map(light => Light { ..light, range: 15 })),
     (1, 2, right + [Light { ..right[0], site: :far_ness }]),
     (1, 1, right),
@@ -214,7 +222,9 @@ test "perfect nights are counted until a ship fails to arrive" {
   }
 
   state.charts.put(1, Chart { edition: 1, issued_on_day: 1, lights: state.lights() })
+  restored = copy state.towers
   for seed in 0..40 {
+    state.towers = copy restored  // as if the keepers made good all wear each day
     tonight = state.pass_night(seed)
     in_a_row = if tonight.count(:arrived) == 12 { in_a_row + 1 } else { 0 }
     longest = max(longest, in_a_row)

@@ -39,13 +39,14 @@ data TowerReply {
   sectors: Sectors,
   range: Int?,  // none while the tower is dark
   colored_range: Int?,
+  soot: Int,
 }
 
 TowerReply is Json { writes_null = true }
 
 fn tower_reply(state: State, site: Site) -> TowerReply {
-  Tower { keeper, works, hours_left } = state.tower(site)
-  light = works.light(site)
+  Tower { keeper, works, hours_left, condition } = state.tower(site)
+  light = works.light(site, condition)
   TowerReply {
     site,
     title: site.title,
@@ -56,7 +57,7 @@ fn tower_reply(state: State, site: Site) -> TowerReply {
     horizon: works.horizon(site),
     hours_for_next_storey: hours_to_raise(works.storeys),
     lamps: works.lamps,
-    lamp_reach: works.lamp_reach(),
+    lamp_reach: works.lamp_reach(condition.soot),
     hours_for_next_lamp: hours_to_raise(works.lamps),
     pattern: works.pattern,
     same_pattern_as: Site.all.filter(other => {
@@ -67,6 +68,7 @@ fn tower_reply(state: State, site: Site) -> TowerReply {
     sectors: works.sectors,
     range: light?.range,
     colored_range: light?.colored_range,
+    soot: condition.soot,
   }
 }
 
