@@ -29,6 +29,15 @@ pub fn own_tower(state: State, tx: Tx, site: Site) -> Tower {
   tower
 }
 
+// Any keeper may help at any tower. Returns the site of their own, whose hours pay for it.
+pub fn helpers_site(state: State, tx: Tx) -> Site {
+  Site.all.first_where(site => state.tower(site).is_kept_by(tx.user_id)) else fail error.new(
+    403,
+    "Adopt a tower first, since help takes its hours.",
+    code: "not_a_keeper",
+  )
+}
+
 // The harbor master may relieve any keeper, so that an absent one doesn't hold a tower for ever.
 pub fn tower_to_release(state: State, tx: Tx, site: Site) -> Tower {
   if tx.role >= harbor_master_role { return state.tower(site) }

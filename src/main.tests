@@ -674,6 +674,40 @@ test "charts ignore soot" with scenarios {
   })
 }
 
+fn clean(client: TestClient, site: Str) -> Reply { client.post("/towers/{site}/cleaning", "") }
+
+test "cleaning takes two hours, and brings the whole light back" with scenarios {
+  with_server(() => {
+    Players { ann, master, .. } = play_opening()
+    expect refusal(clean(ann, "gull_ness")) == "409 not_enough_hours"
+    expect refusal(clean(ann, "far_ness")) == "409 nothing_to_do"
+    expect fields(ann.get("/towers/gull_ness"), "soot hours_left") == "1 1"
+
+    go_to_day(master, 10)
+    expect fields(clean(ann, "gull_ness"), "soot lamp_reach range colored_range hours_left")
+      == "0 9 9 6 4"
+    expect refusal(clean(ann, "gull_ness")) == "409 nothing_to_do"
+  })
+}
+
+test "any keeper may clean any tower, with their own tower's hours" with scenarios {
+  with_server(() => {
+    Players { ann, bo, cy, di, master } = play_opening()
+    go_to_day(master, 3)
+    expect refusal(clean(di, "gull_ness")) == "403 not_a_keeper"
+    expect refusal(clean(master, "far_ness")) == "403 not_a_keeper"
+    expect fields(clean(bo, "gull_ness"), "site soot hours_left") == `"gull_ness" 0 6`
+    expect fields(bo.get("/towers/the_maiden"), "soot hours_left") == "2 4"
+    expect refusal(bo.delete("/towers/the_maiden/keeper")) == "409 worked_today"
+    expect ann.delete("/towers/gull_ness/keeper").status() == 204
+    expect refusal(clean(ann, "the_maiden")) == "403 not_a_keeper"
+
+    go_to_day(master, 4)
+    expect cy.get("/towers/gull_ness").int_at("soot") == 1
+    expect fields(clean(cy, "gull_ness"), "keeper soot hours_left") == "null 0 6"
+  })
+}
+
 // A keeper with a lit tower, on a coast that has a chart and a night behind it.
 fn set_up_keeper(name: Str) -> Customer {
   site = if name == access_test.names[0] { "st_orrin" } else { "cape_sorrow" }

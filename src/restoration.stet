@@ -23,7 +23,12 @@ pub data Works {
 }
 
 pub type Job = add_storey | add_lamp | set_pattern(Pattern) | set_sectors(Sectors)
-pub type Refusal = at_the_limit | not_enough_hours(needed: Int, left: Int)
+pub type Refusal = at_the_limit | nothing_to_do | not_enough_hours(needed: Int, left: Int)
+
+pub fn spend(edit hours_left: Hours, needed: Int) {
+  if needed > hours_left { fail Refusal.not_enough_hours(needed, hours_left) }
+  hours_left -= needed
+}
 
 // The hours that one more storey or lamp takes, or none if there's no room for it.
 pub fn hours_to_raise(level: Level) -> Int? {
@@ -51,8 +56,7 @@ pub fn Works.carry_out(edit self, job: Job, edit hours_left: Hours) {
       and hours_between(old self, done) <= old hours_left)
 
   needed = @hours_for(job) else fail Refusal.at_the_limit
-  if needed > hours_left { fail Refusal.not_enough_hours(needed, hours_left) }
-  hours_left -= needed
+  spend(edit hours_left, needed)
   match job {
     :add_storey => @storeys += 1
     :add_lamp => @lamps += 1

@@ -192,7 +192,7 @@ pub State is saved_state.Stored {
 
   fn rules(before: State, after: State, edit tx: Tx) {
     // A new table won't compile until it's listed here.
-    State { towers: _, charts, nights, day } = after
+    State { towers, charts, nights, day } = after
 
     is_harbor_master = tx.role >= harbor_master_role
 
@@ -209,11 +209,21 @@ pub State is saved_state.Stored {
       was.is_kept_by(tx.user_id) or (now.works == was.works and now.hours_left >= was.hours_left)
     })
 
-    kept_only_keeper = tx.keeps_rule("only its keeper works on a tower", only_keeper)
+    kept_only_keeper =
+      tx.keeps_rule("only its keeper builds on a tower or spends its hours", only_keeper)
     proved require kept_only_keeper
 
+    // Upkeep may be done on one tower with the hours of another, so it's added up over the coast.
+    hours_change = towers.total_change(before.towers, tower => tower.hours_left)
+    upkeep_change = towers.total_change(before.towers, tower => tower.condition.hours_of_upkeep())
     paid_for = all_tower_changes(before, after, (was, now) => {
       if day != before.day { return now.works == was.works }
+      if upkeep_change != 0 {
+        return hours_change == upkeep_change
+          and now.hours_left <= was.hours_left
+          and now.works == was.works
+      }
+
       now.hours_left == was.hours_left - hours_between(was.works, now.works)
     })
 
@@ -229,6 +239,15 @@ pub State is saved_state.Stored {
 
     kept_still_stands = tx.keeps_rule("nothing that's built is taken down", still_stands)
     proved require kept_still_stands
+
+    // Without this, wear on one tower could pay for the upkeep of another.
+    fair_wear = all_tower_changes(before, after, (was, now) => {
+      if day != before.day { return now == was.at_dawn() }
+      now.condition.soot == was.condition.soot or now.condition.soot == 0
+    })
+
+    kept_fair_wear = tx.keeps_rule("wear only comes with a night, and only goes by work", fair_wear)
+    proved require kept_fair_wear
 
     kept_charts =
       tx.keeps_rule("an issued chart never changes", charts.all_old_rows(before.charts, _ => false))

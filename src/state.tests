@@ -56,7 +56,7 @@ fn with_lamp(id: Str, hours_left: Hours) -> Tower {
   Tower { ..kept_by(id), works: Works { lamps: 1 }, hours_left }
 }
 
-test "only its keeper works on a tower" {
+test "only its keeper builds on a tower" {
   expect is_allowed("ann", state => state.towers.put("gull_ness", with_lamp("ann", 4)))
   expect not is_allowed(
     each("bo", "master"),
@@ -100,6 +100,70 @@ test "hours only come back with a night, and no work is slipped in with one" {
   expect rule == "all work comes out of the day's hours"
 }
 
+// Ann's tower in this condition, and the hours that she and Bo have left.
+fn put_neighbors(edit state: State, condition: Condition, anns_hours: Hours, bos_hours: Hours) {
+  state.towers.put("gull_ness", Tower {
+    ..kept_by("ann"),
+    works: half_built,
+    hours_left: anns_hours,
+    condition,
+  })
+
+  state.towers.put("far_ness", Tower { ..kept_by("bo"), hours_left: bos_hours })
+}
+
+const worn = Condition { soot: 3 }
+const cleaned = Condition { ..worn, soot: 0 }
+
+// Ann's tower is worn, and she and Bo have four hours each.
+fn with_neighbors() -> State {
+  var state = State {}
+  put_neighbors(edit state, worn, 4, 4)
+  state
+}
+
+fn rule_against(user_id: Str, condition: Condition, anns_hours: Hours, bos_hours: Hours) -> Text? {
+  broken_rule(
+    with_neighbors(),
+    user_id,
+    state => put_neighbors(edit state, condition, anns_hours, bos_hours),
+  )
+}
+
+test "upkeep comes once out of the worker's own hours, and nobody else's" {
+  (worker, anns_hours, bos_hours) = (each("ann", "bo", "master"), each(0..=6), each(0..=6))
+  is_fair = (worker, anns_hours, bos_hours) is ("ann", 2, 4) | ("bo", 4, 2)
+  expect (rule_against(worker, cleaned, anns_hours, bos_hours) is none) == is_fair
+}
+
+test "no building is slipped in with upkeep" {
+  rule = broken_rule(with_neighbors(), "bo", state => {
+    put_neighbors(edit state, cleaned, 4, 2)
+    state.towers.put("far_ness", with_lamp("bo", 2))
+  })
+
+  expect rule == "all work comes out of the day's hours"
+}
+
+test "wear only comes with a night, and only goes by work" {
+  name = "wear only comes with a night, and only goes by work"
+  for soot in [2, 4] {
+    expect rule_against("ann", Condition { ..worn, soot }, 4, 4) == name
+  }
+
+  moved = broken_rule(with_neighbors(), "ann", state => {
+    put_neighbors(edit state, Condition {}, 4, 4)
+    state.towers.put("st_orrin", Tower { condition: worn })
+  })
+
+  washed_away = broken_rule(with_neighbors(), "master", state => {
+    _ = state.pass_night(1)
+    put_neighbors(edit state, cleaned, 6, 6)
+  })
+
+  expect moved == name and washed_away == name
+}
+
 test "nothing that's built is taken down, even if the hours add up" {
   (works, hours_left) = each(
     (Works { ..half_built, storeys: 1 }, 3),
@@ -116,7 +180,7 @@ test "a pattern can be changed, but not taken away" {
   _ = before.pass_night(1)
   new_pattern = each(pattern.Pattern.read("*-"), none)
   works = Works { ..half_built, pattern: new_pattern }
-  changed = Tower { ..kept_by("ann"), works, hours_left: 5 }
+  changed = Tower { ..before.tower(:gull_ness), works, hours_left: 5 }
   rule = broken_rule(before, "ann", state => state.towers.put("gull_ness", changed))
   expect (rule is none) == (new_pattern is not none)
 }

@@ -7,9 +7,10 @@ import ./access
 import ./light { Sectors }
 import ./pattern { Pattern }
 import ./point { Point }
-import ./restoration { hours_to_raise, Job }
+import ./restoration { Hours, hours_to_raise, Job, Refusal }
 import ./sites { Site }
 import ./state { database, Keeper, State, Tower }
+import ./upkeep { Chore }
 
 pub fn add_routes(edit router: http.Router<Text>) {
   router.read("GET /towers", list)
@@ -20,6 +21,7 @@ pub fn add_routes(edit router: http.Router<Text>) {
   router.write("POST /towers/:site/lamps", add_lamp)
   router.write("PUT /towers/:site/pattern", set_pattern)
   router.write("PUT /towers/:site/sectors", set_sectors)
+  router.write("POST /towers/:site/cleaning", clean)
 }
 
 data TowerReply {
@@ -123,17 +125,34 @@ fn set_sectors(caller: SignedIn<Text>, request: Request, site: Site, sectors: Se
 fn work(caller: SignedIn<Text>, request: Request, site: Site, job: Job) -> Response {
   database.write(request, caller, (state, tx) => {
     var tower = access.own_tower(state, tx, site)
-    tower.works.carry_out(job, edit tower.hours_left) catch refusal {
-      fail match refusal {
-        :at_the_limit => error.conflict("The tower has no room for another.", code: "at_the_limit")
-        :not_enough_hours(needed, left) => error.conflict(
-          "Hours needed: {needed}. Hours left today: {left}.",
-          code: "not_enough_hours",
-        )
-      }
-    }
-
+    tower.works.carry_out(job, edit tower.hours_left) catch refusal { fail conflict(refusal) }
     state.towers.put(site.name, tower)
     http.json_of(200, tower_reply(state, site))
   })
+}
+
+fn clean(caller: SignedIn<Text>, request: Request, site: Site) -> Response {
+  help(caller, request, site, :clean)
+}
+
+fn help(caller: SignedIn<Text>, request: Request, site: Site, chore: Chore) -> Response {
+  database.write(request, caller, (state, tx) => {
+    own_site = access.helpers_site(state, tx)
+    var tower = state.tower(site), hours_left: Hours = state.tower(own_site).hours_left
+    tower.condition.carry_out(chore, edit hours_left) catch refusal { fail conflict(refusal) }
+    state.towers.put(site.name, tower)
+
+    // The helper's tower is read again, since it may be the one that was just saved.
+    state.towers.put(own_site.name, Tower { ..state.tower(own_site), hours_left })
+    http.json_of(200, tower_reply(state, site))
+  })
+}
+
+fn conflict(refusal: Refusal) -> error.Error {
+  match refusal {
+    :at_the_limit => error.conflict("The tower has no room for another.", code: "at_the_limit")
+    :nothing_to_do => error.conflict("The tower doesn't need that.", code: "nothing_to_do")
+    :not_enough_hours(needed, left) =>
+      error.conflict("Hours needed: {needed}. Hours left today: {left}.", code: "not_enough_hours")
+  }
 }

@@ -1,9 +1,47 @@
-// The wear on a tower. It's kept apart from the tower's works, so that it can't change what was
-// built.
+// The wear on a tower, and the work of keeping it up. This is kept apart from the tower's works, so
+// that neither can change what was built.
+
+import ./restoration { Hours, Refusal, spend }
 
 pub const max_soot = 8
+const cleaning_hours = 2
 
 pub type Soot = Int where 0 <= it <= max_soot
 
 // A tower that's as good as new has the defaults.
 pub data Condition { soot: Soot = 0 }
+
+// Work that any keeper may do on any tower.
+pub type Chore = | clean
+
+pub fn Condition.carry_out(edit self, chore: Chore, edit hours_left: Hours) {
+  claim if fails { self == old self and hours_left == old hours_left }
+  claim old hours_left - hours_left == (old self).hours_of_upkeep() - @hours_of_upkeep()
+
+  // A chore does just what was asked, and is only refused for lack of need or of hours.
+  claim if succeeds { self == (old self).with_chore_done(chore) }
+  claim succeeds
+    == (0
+      < (old self).hours_of_upkeep() - (old self).with_chore_done(chore).hours_of_upkeep()
+      <= old hours_left)
+
+  match chore {
+    :clean => {
+      if @soot == 0 { fail Refusal.nothing_to_do }
+      spend(edit hours_left, cleaning_hours)
+      @soot = 0
+    }
+  }
+}
+
+spec fn Condition.with_chore_done(self, chore: Chore) -> Condition {
+  match chore {
+    :clean => Condition { ..self, soot: 0 }
+  }
+}
+
+// The hours that could still be spent on a tower's upkeep today. The store's rules judge each
+// change by how far this falls, and not by which job was asked for.
+pub fn Condition.hours_of_upkeep(self) -> Int {
+  if @soot > 0 { 2 } else { 0 }
+}

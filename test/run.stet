@@ -14,6 +14,7 @@ data Tower is Json {
   hours_left: Int,
   hours_for_next_storey: Int?,
   hours_for_next_lamp: Int?,
+  soot: Int,
 }
 
 data Towers is Json { towers: List<Tower> }
@@ -68,6 +69,13 @@ fn work(keeper: web.Client, site: Str) {
   }
 }
 
+fn keep_up(keeper: web.Client, site: Str) {
+  tower = keeper.get_json<Tower>("/towers/{site}")
+  if tower.soot > 0 {
+    _ = keeper.post_json<Tower>("/towers/{site}/cleaning", "\{}")
+  }
+}
+
 fn main() {
   var server = start(), keepers = List<(Text, web.Client)>()
   master = client("master", is_new: false)
@@ -80,8 +88,8 @@ fn main() {
   }
 
   for day in 1..=365 {
-    if day <= 10 {
-      for (site, keeper) in keepers { work(keeper, site) }
+    for (site, keeper) in keepers {
+      if day <= 10 { work(keeper, site) } else { keep_up(keeper, site) }
     }
 
     if day == 10 { _ = master.post_json<Chart>("/charts", "\{}") }
