@@ -708,6 +708,44 @@ test "any keeper may clean any tower, with their own tower's hours" with scenari
   })
 }
 
+fn damaged(client: TestClient, night: Int) -> Text {
+  client.get("/nights/{night}").json_at("summary.damaged")
+}
+
+const first_gale = `{"night":10,"sites":["gull_ness","saltby_pier","the_maiden","widows_point"]}`
+const second_gale = `{"night":15,"sites":["kettle_ness","st_orrin","firth_head","cape_sorrow"]}`
+
+test "anyone can read when the next gale comes, which may be tonight" with scenarios {
+  with_server(() => {
+    master = log_in("master")
+    for (today, expected) in [(1, first_gale), (10, first_gale), (11, second_gale)] {
+      go_to_day(master, today)
+      expect anonymous().get("/coast").json_at("next_gale") == expected
+    }
+  })
+}
+
+test "a gale sets the damage of the towers that shone, and the old jobs work meanwhile"
+    with scenarios {
+  with_server(() => {
+    Players { ann, master, .. } = play_opening()
+    go_to_day(master, 10)
+    wait(16h)  // This night falls at midnight.
+    expect damaged(ann, 10) == `["gull_ness","the_maiden"]`
+    expect fields(ann.get("/towers/gull_ness"), "damage same_pattern_as") == "8 []"
+    expect fields(ann.get("/towers/the_maiden"), "damage showing") == `4 "*-"`
+
+    expect set_pattern(ann, "gull_ness", "*---").status() == 200
+    expect fields(ann.post("/towers/gull_ness/storeys", ""), "damage pattern showing")
+      == `8 "*---" "*-"`
+
+    go_to_day(master, 25)
+    expect [5, 11, 15, 20].map(night => damaged(ann, night)) == ["[]", "[]", `["st_orrin"]`, "[]"]
+    expect master.post("/nights", "").json_at("damaged") == `["gull_ness","the_maiden"]`
+    expect fields(ann.get("/towers"), "towers.0.damage towers.2.damage") == "10 4"
+  })
+}
+
 // A keeper with a lit tower, on a coast that has a chart and a night behind it.
 fn set_up_keeper(name: Str) -> Customer {
   site = if name == access_test.names[0] { "st_orrin" } else { "cape_sorrow" }

@@ -5,6 +5,7 @@ import markup
 import server/http { Anyone, Request, Response }
 import server/verbs { Verbs }
 import ./coast { map_text }
+import ./gale { Gale, next_gale }
 import ./harbors { Harbor }
 import ./picture
 import ./point { Point }
@@ -17,11 +18,13 @@ pub fn add_routes(edit router: http.Router<Text>) {
 }
 
 data HarborReply { harbor: Harbor, title: Text, place: Point }
-data CoastReply is Json { day: Int, harbors: List<HarborReply>, map: List<Text> }
+data CoastReply is Json { day: Int, next_gale: Gale, harbors: List<HarborReply>, map: List<Text> }
 
 fn show_coast(_: Anyone) -> CoastReply {
+  day = database.state().day
   CoastReply {
-    day: database.state().day,
+    day,
+    next_gale: next_gale(day),
     harbors: Harbor.all.map(harbor => HarborReply {
       harbor,
       title: harbor.title,

@@ -4,6 +4,7 @@ import random
 import ./chart { Chart }
 import ./harbors { Harbor }
 import ./light { Light }
+import ./sites { Site }
 import ./voyage { Outcome, sail, Ship, Voyage }
 import ./weather { Weather }
 
@@ -21,6 +22,7 @@ pub data Night {
   lights: List<Light>,  // what the towers really showed
   voyages: List<Voyage>,
   perfect_nights_in_a_row: Int,  // up to and including this one
+  damaged: List<Site> = [],      // by its gale, after the ships had sailed
 }
 
 pub fn Night.count(self, outcome: Outcome) -> Int {

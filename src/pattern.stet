@@ -24,6 +24,11 @@ pub Pattern is FromText {
   fn read(text: Str) -> Pattern? { Pattern.of(try read_beats(text)) }
 }
 
+// What a damaged tower flashes, which is `*-`.
+pub fn Pattern.reserve() -> Pattern { Pattern { beats: [true, false] } }
+
+pub spec fn Pattern.is_reserve(self) -> Bool { @beats == [true, false] }
+
 pub fn read_beats(text: Str) -> Beats? {
   if not text.bytes.all(mark => mark is '*' | '-') { return none }
   text.bytes.map(mark => mark == '*')

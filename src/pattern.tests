@@ -61,3 +61,7 @@ test "each fragment of four to eight beats fits just the patterns that have it" 
     }
   }
 }
+
+test "the reserve light is the same pattern as a keeper's `*-`" {
+  expect Pattern.read(each("*-", "-*", "*-*-")) == Pattern.reserve()
+}

@@ -18,6 +18,7 @@ pub data Summary is Json {
   waited_offshore: Int,
   ran_aground: Int,
   perfect_nights_in_a_row: Int,
+  damaged: List<Site>,
 }
 
 pub fn summary(number: Int, night: Night) -> Summary {
@@ -32,6 +33,7 @@ pub fn summary(number: Int, night: Night) -> Summary {
     waited_offshore: night.count(:waited_offshore),
     ran_aground: night.count(:ran_aground),
     perfect_nights_in_a_row: night.perfect_nights_in_a_row,
+    damaged: night.damaged,
   }
 }
 

@@ -109,10 +109,11 @@ pub fn Works.light(self, site: Site, condition: Condition = Condition {}) -> Lig
   }
 
   if @lamps == 0 { return none }
+  chosen = try @pattern
   reach = @lamp_reach(condition.soot)
   Light {
     site,
-    pattern: try @pattern,
+    pattern: if condition.damage > 0 { Pattern.reserve() } else { chosen },
     range: min(@horizon(site), reach),
     colored_range: min(@horizon(site), reach * 2 / 3),
     sectors: @sectors,
@@ -124,7 +125,8 @@ pub spec fn Works.earns(self, light: Light, condition: Condition) -> Bool {
   horizon = 3 + light.site.cliff + 2 * @storeys
   reach = 6 + max(3 * (@lamps - 1) - condition.soot, 0)
   @lamps > 0
-    and @pattern == some(light.pattern)
+    and @pattern is some(chosen)
+    and (if condition.damage == 0 { light.pattern == chosen } else { light.pattern.is_reserve() })
     and @sectors == light.sectors
     and light.range == min(horizon, reach)
     and light.colored_range == min(horizon, reach - reach.ceil_div(3))

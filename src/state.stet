@@ -3,11 +3,12 @@ import server/members { Members }
 import server/saved_state { Tx }
 import server/store
 import ./chart { Chart }
+import ./gale
 import ./light { Light }
 import ./night { Night, simulate_night }
 import ./restoration { Hours, hours_between, hours_per_day, Works }
 import ./sites { Site }
-import ./upkeep { Condition, max_soot }
+import ./upkeep { Condition, gale_damage, max_soot }
 
 pub const harbor_master_role = 1
 
@@ -27,8 +28,10 @@ pub fn Tower.is_kept_by(self, member_id: Str) -> Bool {
 
 fn Tower.light(self, site: Site) -> Light? { @works.light(site, @condition) }
 
-// A chart lists a light as if it were clean.
-fn Tower.light_to_chart(self, site: Site) -> Light? { @works.light(site) }
+// A chart lists a light as if it were clean, but does show damage.
+fn Tower.light_to_chart(self, site: Site) -> Light? {
+  @works.light(site, Condition { damage: @condition.damage })
+}
 
 fn Tower.shines(self) -> Bool {
   claim every site: Site { result == (@light(site) is not none) }
@@ -37,13 +40,19 @@ fn Tower.shines(self) -> Bool {
 }
 
 // The tower as it will be after tonight, with the night's wear and a new day's hours.
-fn Tower.at_dawn(take self) -> Tower {
+fn Tower.at_dawn(take self, is_struck: Bool) -> Tower {
   claim result.keeper == @keeper and result.works == @works and result.hours_left == 6
   claim result.condition.soot
     == @condition.soot + if @shines() and @condition.soot < 8 { 1 } else { 0 }
+  claim result.condition.damage
+    == if @shines() and is_struck { 4 + 2 * @works.storeys } else { @condition.damage }
 
   var condition = @condition
-  if @shines() { condition.soot = min(condition.soot + 1, max_soot) }
+  if @shines() {
+    condition.soot = min(condition.soot + 1, max_soot)
+    if is_struck { condition.damage = gale_damage(@works.storeys) }
+  }
+
   Tower { ..self, hours_left: hours_per_day, condition }
 }
 
@@ -90,7 +99,8 @@ spec fn State.shows(self, lights: [Light]) -> Bool {
 pub fn State.lights_to_chart(self) -> List<Light> {
   claim every light: Light {
     result.has(light)
-      == (@towers.row(light.site.name) is some(tower) and tower.works.earns(light, Condition {}))
+      == (@towers.row(light.site.name) is some(tower)
+        and tower.works.earns(light, Condition { ..tower.condition, soot: 0 }))
   }
 
   Site.all.filter_map(site => @tower(site).light_to_chart(site))
@@ -128,22 +138,35 @@ spec fn State.was_issued_by(self, edition: Int, day: Int) -> Bool {
 
 pub fn State.latest_chart(self) -> Chart { @chart_on(@day) }
 
+// Whether tonight's gale strikes the tower that's stored under this name.
+fn State.is_struck(self, name: Str) -> Bool {
+  Site.from_name(name) is some(site) and gale.strikes(@day, site)
+}
+
 // Sails tonight's ships, wears the towers, and begins the next day with its hours of work.
 pub fn State.pass_night(edit self, seed: Int) -> Night {
   claim (old self).could_end_in(result)
   claim @nights.row(old @day) == some(result) and @day == old @day + 1
   claim every name: Text {
-    @towers.row(name) == (old @towers).row(name).map(tower => tower.at_dawn())
+    @towers.row(name)
+      == (old @towers).row(name).map(tower => tower.at_dawn((old self).is_struck(name)))
+  }
+
+  claim every site: Site {
+    result.damaged.has(site) == (gale.strikes(old @day, site) and (old self).tower(site).shines())
   }
 
   perfect_nights = @nights.get(@day - 1)?.perfect_nights_in_a_row else 0
-  tonight = simulate_night(seed, @lights(), perfect_nights, days_ago => @chart_on(@day - days_ago))
+  var tonight =
+    simulate_night(seed, @lights(), perfect_nights, days_ago => @chart_on(@day - days_ago))
+  tonight.damaged = Site.all.filter(site => gale.strikes(@day, site) and @tower(site).shines())
   @nights.insert(@day, tonight)
-  @day += 1
   for name in @towers.all().keys() {
-    _ = @towers.update(name, tower => { tower = tower.at_dawn() })
+    is_struck = @is_struck(name)
+    _ = @towers.update(name, tower => { tower = tower.at_dawn(is_struck) })
   }
 
+  @day += 1
   tonight
 }
 
@@ -242,8 +265,9 @@ pub State is saved_state.Stored {
 
     // Without this, wear on one tower could pay for the upkeep of another.
     fair_wear = all_tower_changes(before, after, (was, now) => {
-      if day != before.day { return now == was.at_dawn() }
-      now.condition.soot == was.condition.soot or now.condition.soot == 0
+      if day != before.day { return now == was.at_dawn(false) or now == was.at_dawn(true) }
+      (now.condition.soot == was.condition.soot or now.condition.soot == 0)
+        and now.condition.damage <= was.condition.damage
     })
 
     kept_fair_wear = tx.keeps_rule("wear only comes with a night, and only goes by work", fair_wear)

@@ -112,7 +112,7 @@ fn put_neighbors(edit state: State, condition: Condition, anns_hours: Hours, bos
   state.towers.put("far_ness", Tower { ..kept_by("bo"), hours_left: bos_hours })
 }
 
-const worn = Condition { soot: 3 }
+const worn = Condition { soot: 3, damage: 5 }
 const cleaned = Condition { ..worn, soot: 0 }
 
 // Ann's tower is worn, and she and Bo have four hours each.
@@ -150,6 +150,8 @@ test "wear only comes with a night, and only goes by work" {
   for soot in [2, 4] {
     expect rule_against("ann", Condition { ..worn, soot }, 4, 4) == name
   }
+
+  expect rule_against("ann", Condition { soot: 0, damage: 7 }, 4, 4) == name
 
   moved = broken_rule(with_neighbors(), "ann", state => {
     put_neighbors(edit state, Condition {}, 4, 4)

@@ -41,7 +41,9 @@ data TowerReply {
   sectors: Sectors,
   range: Int?,  // none while the tower is dark
   colored_range: Int?,
+  showing: Pattern?,
   soot: Int,
+  damage: Int,
 }
 
 TowerReply is Json { writes_null = true }
@@ -70,7 +72,9 @@ fn tower_reply(state: State, site: Site) -> TowerReply {
     sectors: works.sectors,
     range: light?.range,
     colored_range: light?.colored_range,
+    showing: light?.pattern,
     soot: condition.soot,
+    damage: condition.damage,
   }
 }
 

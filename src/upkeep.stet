@@ -1,7 +1,7 @@
 // The wear on a tower, and the work of keeping it up. This is kept apart from the tower's works, so
 // that neither can change what was built.
 
-import ./restoration { Hours, Refusal, spend }
+import ./restoration { Hours, Level, Refusal, spend }
 
 pub const max_soot = 8
 const cleaning_hours = 2
@@ -9,7 +9,12 @@ const cleaning_hours = 2
 pub type Soot = Int where 0 <= it <= max_soot
 
 // A tower that's as good as new has the defaults.
-pub data Condition { soot: Soot = 0 }
+pub data Condition {
+  soot: Soot = 0,
+  damage: Size = 0,  // in hours of repair
+}
+
+pub fn gale_damage(storeys: Level) -> Size { 4 + 2 * storeys }
 
 // Work that any keeper may do on any tower.
 pub type Chore = | clean
@@ -43,5 +48,5 @@ spec fn Condition.with_chore_done(self, chore: Chore) -> Condition {
 // The hours that could still be spent on a tower's upkeep today. The store's rules judge each
 // change by how far this falls, and not by which job was asked for.
 pub fn Condition.hours_of_upkeep(self) -> Int {
-  if @soot > 0 { 2 } else { 0 }
+  @damage + (if @soot > 0 { 2 } else { 0 })
 }
