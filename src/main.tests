@@ -735,14 +735,80 @@ test "a gale sets the damage of the towers that shone, and the old jobs work mea
     expect fields(ann.get("/towers/gull_ness"), "damage same_pattern_as") == "8 []"
     expect fields(ann.get("/towers/the_maiden"), "damage showing") == `4 "*-"`
 
+    expect repair(ann, "gull_ness", 1).status() == 200
     expect set_pattern(ann, "gull_ness", "*---").status() == 200
     expect fields(ann.post("/towers/gull_ness/storeys", ""), "damage pattern showing")
-      == `8 "*---" "*-"`
+      == `7 "*---" "*-"`
 
     go_to_day(master, 25)
     expect [5, 11, 15, 20].map(night => damaged(ann, night)) == ["[]", "[]", `["st_orrin"]`, "[]"]
     expect master.post("/nights", "").json_at("damaged") == `["gull_ness","the_maiden"]`
     expect fields(ann.get("/towers"), "towers.0.damage towers.2.damage") == "10 4"
+  })
+}
+
+fn repair(client: TestClient, site: Str, hours: Int) -> Reply {
+  client.post("/towers/{site}/repairs", json.object().put("hours", hours).finish())
+}
+
+fn hours_left(client: TestClient, site: Str) -> Int {
+  client.get("/towers/{site}").int_at("hours_left")
+}
+
+// Plays into day 11, when Gull Ness has 8 hours of damage.
+fn play_first_gale() -> Players {
+  players = play_opening()
+  go_to_day(players.master, 11)
+  players
+}
+
+test "repairs cost just the hours removed, and the last brings the chosen pattern back"
+    with scenarios {
+  with_server(() => {
+    Players { ann, bo, di, master, .. } = play_first_gale()
+    reported = damaged(ann, 10)
+    expect master.post("/charts", "").status() == 201
+    go_to_day(master, 12)
+    for hours in [-1, 0, 7] { expect repair(ann, "gull_ness", hours).status() == 400 }
+    expect refusal(repair(di, "gull_ness", 1)) == "403 not_a_keeper"
+    expect fields(repair(ann, "gull_ness", 6), "damage hours_left showing") == `2 0 "*-"`
+    expect refusal(repair(ann, "gull_ness", 1)) == "409 not_enough_hours"
+    expect ann.get("/charts").json_at("out_of_date") == "[]"
+
+    expect bo.post("/towers/the_maiden/lamps", "").int_at("hours_left") == 3
+    expect fields(repair(bo, "gull_ness", 5), "damage showing") == `0 "**--"`
+    expect hours_left(bo, "the_maiden") == 1
+    expect refusal(repair(ann, "gull_ness", 1)) == "409 nothing_to_do"
+    expect ann.get("/charts").json_at("out_of_date") == `["gull_ness"]`
+    expect damaged(ann, 10) == reported
+  })
+}
+
+test "two helpers who repair at once pay for the damage once between them" with scenarios {
+  with_server(() => {
+    Players { bo, cy, .. } = play_first_gale()
+    helpers = [bo, cy]
+    statuses = simulate(
+      only: [],
+      () => tasks.map(helpers, helper => repair(helper, "gull_ness", 6).status()),
+    )
+    expect statuses == [200, 200]
+    expect fields(bo.get("/towers/gull_ness"), "damage hours_left") == "0 6"
+    expect [hours_left(bo, "the_maiden"), hours_left(cy, "st_orrin")].sorted() == [0, 4]
+  })
+}
+
+test "whatever fails, a retried repair is done once and paid for once" with scenarios {
+  with_server(() => {
+    cy = play_first_gale().cy
+    retrying = cy.with_header("idempotency-key", "repair")
+    _ = simulate(() => repair(retrying, "gull_ness", 3))
+    expect (cy.get("/towers/gull_ness").int_at("damage"), hours_left(cy, "st_orrin")) is (8, 6)
+      | (5, 3)
+
+    expect repair(retrying, "gull_ness", 3).status() == 200
+    expect fields(cy.get("/towers/gull_ness"), "damage hours_left") == "5 6"
+    expect hours_left(cy, "st_orrin") == 3
   })
 }
 

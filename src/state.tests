@@ -133,7 +133,8 @@ fn rule_against(user_id: Str, condition: Condition, anns_hours: Hours, bos_hours
 test "upkeep comes once out of the worker's own hours, and nobody else's" {
   (worker, anns_hours, bos_hours) = (each("ann", "bo", "master"), each(0..=6), each(0..=6))
   is_fair = (worker, anns_hours, bos_hours) is ("ann", 2, 4) | ("bo", 4, 2)
-  expect (rule_against(worker, cleaned, anns_hours, bos_hours) is none) == is_fair
+  done = each(cleaned, Condition { ..worn, damage: 3 })
+  expect (rule_against(worker, done, anns_hours, bos_hours) is none) == is_fair
 }
 
 test "no building is slipped in with upkeep" {

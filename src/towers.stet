@@ -10,7 +10,7 @@ import ./point { Point }
 import ./restoration { Hours, hours_to_raise, Job, Refusal }
 import ./sites { Site }
 import ./state { database, Keeper, State, Tower }
-import ./upkeep { Chore }
+import ./upkeep { Chore, RepairHours }
 
 pub fn add_routes(edit router: http.Router<Text>) {
   router.read("GET /towers", list)
@@ -22,6 +22,7 @@ pub fn add_routes(edit router: http.Router<Text>) {
   router.write("PUT /towers/:site/pattern", set_pattern)
   router.write("PUT /towers/:site/sectors", set_sectors)
   router.write("POST /towers/:site/cleaning", clean)
+  router.write("POST /towers/:site/repairs", repair)
 }
 
 data TowerReply {
@@ -137,6 +138,12 @@ fn work(caller: SignedIn<Text>, request: Request, site: Site, job: Job) -> Respo
 
 fn clean(caller: SignedIn<Text>, request: Request, site: Site) -> Response {
   help(caller, request, site, :clean)
+}
+
+data Repair is Json { hours: RepairHours }
+
+fn repair(caller: SignedIn<Text>, request: Request, site: Site, wanted: Repair) -> Response {
+  help(caller, request, site, :repair(wanted.hours))
 }
 
 fn help(caller: SignedIn<Text>, request: Request, site: Site, chore: Chore) -> Response {

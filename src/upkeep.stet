@@ -1,7 +1,7 @@
 // The wear on a tower, and the work of keeping it up. This is kept apart from the tower's works, so
 // that neither can change what was built.
 
-import ./restoration { Hours, Level, Refusal, spend }
+import ./restoration { Hours, hours_per_day, Level, Refusal, spend }
 
 pub const max_soot = 8
 const cleaning_hours = 2
@@ -16,8 +16,10 @@ pub data Condition {
 
 pub fn gale_damage(storeys: Level) -> Size { 4 + 2 * storeys }
 
+pub type RepairHours = Int where 1 <= it <= hours_per_day
+
 // Work that any keeper may do on any tower.
-pub type Chore = | clean
+pub type Chore = clean | repair(RepairHours)
 
 pub fn Condition.carry_out(edit self, chore: Chore, edit hours_left: Hours) {
   claim if fails { self == old self and hours_left == old hours_left }
@@ -36,12 +38,19 @@ pub fn Condition.carry_out(edit self, chore: Chore, edit hours_left: Hours) {
       spend(edit hours_left, cleaning_hours)
       @soot = 0
     }
+    :repair(offered) => {
+      if @damage == 0 { fail Refusal.nothing_to_do }
+      hours = min(offered, @damage)
+      spend(edit hours_left, hours)
+      @damage -= hours
+    }
   }
 }
 
 spec fn Condition.with_chore_done(self, chore: Chore) -> Condition {
   match chore {
     :clean => Condition { ..self, soot: 0 }
+    :repair(hours) => Condition { ..self, damage: max(@damage - hours, 0) }
   }
 }
 

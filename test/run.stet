@@ -15,6 +15,7 @@ data Tower is Json {
   hours_for_next_storey: Int?,
   hours_for_next_lamp: Int?,
   soot: Int,
+  damage: Int,
 }
 
 data Towers is Json { towers: List<Tower> }
@@ -69,9 +70,21 @@ fn work(keeper: web.Client, site: Str) {
   }
 }
 
+// Spends a keeper's day on repairs wherever they're needed, and then on cleaning their own tower.
 fn keep_up(keeper: web.Client, site: Str) {
-  tower = keeper.get_json<Tower>("/towers/{site}")
-  if tower.soot > 0 {
+  own = keeper.get_json<Tower>("/towers/{site}")
+  var hours_left = own.hours_left
+  for tower in keeper.get_json<Towers>("/towers").towers {
+    hours = min(tower.damage, hours_left)
+    if hours == 0 { continue }
+    _ = keeper.post_json<Tower>(
+      "/towers/{tower.site}/repairs",
+      json.object().put("hours", hours).finish(),
+    )
+    hours_left -= hours
+  }
+
+  if own.soot > 0 and hours_left >= 2 {
     _ = keeper.post_json<Tower>("/towers/{site}/cleaning", "\{}")
   }
 }
