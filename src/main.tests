@@ -755,18 +755,109 @@ fn hours_left(client: TestClient, site: Str) -> Int {
   client.get("/towers/{site}").int_at("hours_left")
 }
 
-// Plays into day 11, when Gull Ness has 8 hours of damage.
+fn shutter(client: TestClient, site: Str) -> Reply { client.post("/towers/{site}/shutters", "") }
+
+// Plays into day 11. Gull Ness shone through the gale, and The Maiden was cleaned and shuttered.
 fn play_first_gale() -> Players {
   players = play_opening()
+  go_to_day(players.master, 10)
+  expect clean(players.bo, "the_maiden").status() == 200
+  expect shutter(players.bo, "the_maiden").status() == 200
   go_to_day(players.master, 11)
   players
+}
+
+// The patterns that a map shows, from west to east.
+fn flashes_on(path: Str) -> List<Text> {
+  anonymous()
+    .get(path).body
+    .split('>')
+    .filter(rest => rest.starts_with("●"))
+    .map(rest => rest.cut('<').0.replace("●", "*").replace("○", "-"))
+}
+
+test "its keeper may shutter a tower against a gale, and it's dark that night" with scenarios {
+  with_server(() => {
+    Players { bo, cy, di, master, .. } = play_opening()
+    go_to_day(master, 9)
+    expect refusal(shutter(bo, "the_maiden")) == "409 no_gale"
+    go_to_day(master, 10)
+    expect refusal(shutter(cy, "st_orrin")) == "409 no_gale"
+    for other in [cy, di, master] {
+      expect refusal(shutter(other, "the_maiden")) == "403 not_your_tower"
+    }
+
+    expect clean(bo, "the_maiden").status() == 200
+    for _ in 0..2 {
+      expect fields(shutter(bo, "the_maiden"), "shuttered hours_left showing range colored_range")
+        == "true 2 null null null"
+    }
+
+    expect fields(bo.get("/towers/the_maiden"), "pattern lamp_reach") == `"*--" 6`
+    expect bo.get("/charts").json_at("out_of_date") == "[]"
+    expect flashes_on("/coast/map.svg") == ["**--", "***-"]
+
+    go_to_day(master, 11)
+    expect fields(bo.get("/nights/10"), "lights.size lights.0.site lights.1.site")
+      == `2 "gull_ness" "st_orrin"`
+    for ship in 1..=12 {
+      expect not fields(bo.get("/nights/10/ships/{ship}"), "watches")
+        .contains(`"light":"the_maiden"`)
+    }
+
+    expect flashes_on("/nights/10/map.svg") == ["**--", "***-"]
+    expect damaged(bo, 10) == `["gull_ness"]`
+  })
+}
+
+test "a damaged tower shows the reserve light, and ships learn of it from their charts"
+    with scenarios {
+  with_server(() => {
+    master = play_first_gale().master
+    if each(true, false) {
+      kill()
+      start([])
+    }
+
+    expect fields(master.get("/towers/the_maiden"), "shuttered soot damage") == "false 0 0"
+    expect fields(master.get("/towers/gull_ness"), "damage storeys lamps pattern showing")
+      == `8 2 2 "**--" "*-"`
+    expect master.get("/coast").json_at("next_gale") == second_gale
+    expect master.get("/charts").json_at("out_of_date") == `["gull_ness"]`
+    expect master.post("/charts", "").status() == 201
+    expect fields(master.get("/charts/2"), "lights.0.pattern lights.0.range") == `"*-" 9`
+    expect master.get("/charts/1").text_at("lights.0.pattern") == "**--"
+
+    go_to_day(master, 12)
+    expect flashes_on("/nights/11/map.svg") == ["*-", "*--", "***-"]
+    night = master.get("/nights/11")
+    for at in 0..12 {
+      is_smack = night.text_at("ships.{at}.vessel") == "smack"
+      expect night.int_at("ships.{at}.chart_edition") == if is_smack { 2 } else { 1 }
+    }
+  })
+}
+
+test "shutters that race the night either save the tower, or are refused and cost nothing"
+    with scenarios {
+  with_server(() => {
+    Players { ann, master, .. } = play_opening()
+    go_to_day(master, 10)
+    calls = [(ann, "/towers/gull_ness/shutters"), (master, "/nights")]
+    replies = simulate(only: [], () => tasks.map(calls, ((client, path)) => client.post(path, "")))
+
+    was_in_time = replies[0].status() == 200
+    expect was_in_time or refusal(replies[0]) == "409 no_gale"
+    expect ann.get("/nights/10").int_at("lights.size") == if was_in_time { 2 } else { 3 }
+    expect fields(ann.get("/towers/gull_ness"), "shuttered hours_left damage")
+      == if was_in_time { "false 6 0" } else { "false 6 8" }
+  })
 }
 
 test "repairs cost just the hours removed, and the last brings the chosen pattern back"
     with scenarios {
   with_server(() => {
     Players { ann, bo, di, master, .. } = play_first_gale()
-    reported = damaged(ann, 10)
     expect master.post("/charts", "").status() == 201
     go_to_day(master, 12)
     for hours in [-1, 0, 7] { expect repair(ann, "gull_ness", hours).status() == 400 }
@@ -780,7 +871,7 @@ test "repairs cost just the hours removed, and the last brings the chosen patter
     expect hours_left(bo, "the_maiden") == 1
     expect refusal(repair(ann, "gull_ness", 1)) == "409 nothing_to_do"
     expect ann.get("/charts").json_at("out_of_date") == `["gull_ness"]`
-    expect damaged(ann, 10) == reported
+    expect damaged(ann, 10) == `["gull_ness"]`
   })
 }
 
@@ -837,6 +928,10 @@ test "a guest can't change anything, or read who keeps the towers" with scenario
 
     for path in ["/charts", "/nights", "/towers/st_orrin/lamps", "/towers/st_orrin/storeys"] {
       expect anonymous().post(path, "").status() == 401
+    }
+
+    for job in ["cleaning", "repairs", "shutters"] {
+      expect anonymous().post("/towers/st_orrin/{job}", "").status() == 401
     }
   })
 }

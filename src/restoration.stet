@@ -23,7 +23,7 @@ pub data Works {
 }
 
 pub type Job = add_storey | add_lamp | set_pattern(Pattern) | set_sectors(Sectors)
-pub type Refusal = at_the_limit | nothing_to_do | not_enough_hours(needed: Int, left: Int)
+pub type Refusal = at_the_limit | nothing_to_do | no_gale | not_enough_hours(needed: Int, left: Int)
 
 pub fn spend(edit hours_left: Hours, needed: Int) {
   if needed > hours_left { fail Refusal.not_enough_hours(needed, hours_left) }
@@ -102,13 +102,13 @@ pub fn Works.lamp_reach(self, soot: Soot) -> Int {
   if @lamps == 0 { 0 } else { max(3 + 3 * @lamps - soot, least_reach) }
 }
 
-// A tower is lit once it has a lamp and a pattern.
+// A tower is lit once it has a lamp and a pattern, unless it's shuttered.
 pub fn Works.light(self, site: Site, condition: Condition = Condition {}) -> Light? {
   claim every light: Light {
     (result == some(light)) == (light.site == site and @earns(light, condition))
   }
 
-  if @lamps == 0 { return none }
+  if @lamps == 0 or condition.is_shuttered { return none }
   chosen = try @pattern
   reach = @lamp_reach(condition.soot)
   Light {
@@ -125,6 +125,7 @@ pub spec fn Works.earns(self, light: Light, condition: Condition) -> Bool {
   horizon = 3 + light.site.cliff + 2 * @storeys
   reach = 6 + max(3 * (@lamps - 1) - condition.soot, 0)
   @lamps > 0
+    and not condition.is_shuttered
     and @pattern is some(chosen)
     and (if condition.damage == 0 { light.pattern == chosen } else { light.pattern.is_reserve() })
     and @sectors == light.sectors

@@ -28,7 +28,7 @@ pub fn Tower.is_kept_by(self, member_id: Str) -> Bool {
 
 fn Tower.light(self, site: Site) -> Light? { @works.light(site, @condition) }
 
-// A chart lists a light as if it were clean, but does show damage.
+// A chart lists a light as if it were clean and open, but does show damage.
 fn Tower.light_to_chart(self, site: Site) -> Light? {
   @works.light(site, Condition { damage: @condition.damage })
 }
@@ -36,7 +36,7 @@ fn Tower.light_to_chart(self, site: Site) -> Light? {
 fn Tower.shines(self) -> Bool {
   claim every site: Site { result == (@light(site) is not none) }
 
-  @works.lamps > 0 and @works.pattern is not none
+  @works.lamps > 0 and @works.pattern is not none and not @condition.is_shuttered
 }
 
 // The tower as it will be after tonight, with the night's wear and a new day's hours.
@@ -46,8 +46,9 @@ fn Tower.at_dawn(take self, is_struck: Bool) -> Tower {
     == @condition.soot + if @shines() and @condition.soot < 8 { 1 } else { 0 }
   claim result.condition.damage
     == if @shines() and is_struck { 4 + 2 * @works.storeys } else { @condition.damage }
+  claim not result.condition.is_shuttered
 
-  var condition = @condition
+  var condition = Condition { ..@condition, is_shuttered: false }
   if @shines() {
     condition.soot = min(condition.soot + 1, max_soot)
     if is_struck { condition.damage = gale_damage(@works.storeys) }
@@ -100,7 +101,7 @@ pub fn State.lights_to_chart(self) -> List<Light> {
   claim every light: Light {
     result.has(light)
       == (@towers.row(light.site.name) is some(tower)
-        and tower.works.earns(light, Condition { ..tower.condition, soot: 0 }))
+        and tower.works.earns(light, Condition { ..tower.condition, soot: 0, is_shuttered: false }))
   }
 
   Site.all.filter_map(site => @tower(site).light_to_chart(site))
@@ -272,6 +273,19 @@ pub State is saved_state.Stored {
 
     kept_fair_wear = tx.keeps_rule("wear only comes with a night, and only goes by work", fair_wear)
     proved require kept_fair_wear
+
+    fair_shutters = towers.all_changes(before.towers, (name, old_row, new_row) => {
+      (was, now) = (old_row else Tower {}, new_row else Tower {})
+      match (was.condition.is_shuttered, now.condition.is_shuttered) {
+        (false, true) => was.is_kept_by(tx.user_id) and before.is_struck(name)
+        (true, false) => day != before.day
+        else => true
+      }
+    })
+
+    kept_fair_shutters =
+      tx.keeps_rule("only its keeper shutters a tower, for a gale, and until dawn", fair_shutters)
+    proved require kept_fair_shutters
 
     kept_charts =
       tx.keeps_rule("an issued chart never changes", charts.all_old_rows(before.charts, _ => false))

@@ -167,6 +167,24 @@ test "wear only comes with a night, and only goes by work" {
   expect moved == name and washed_away == name
 }
 
+test "only its keeper shutters a tower, for a gale, and until dawn" {
+  name = "only its keeper shutters a tower, for a gale, and until dawn"
+  shuttered = Condition { ..worn, is_shuttered: true }
+  var before = with_neighbors()
+  before.day = each(9, 15)
+  expect broken_rule(before, "ann", state => put_neighbors(edit state, shuttered, 2, 4)) == name
+
+  before.day = 10
+  expect broken_rule(before, "ann", state => put_neighbors(edit state, shuttered, 2, 4)) is none
+  expect broken_rule(before, "bo", state => put_neighbors(edit state, shuttered, 4, 2)) == name
+  expect broken_rule(before, "ann", state => put_neighbors(edit state, shuttered, 4, 4))
+    == "all work comes out of the day's hours"
+
+  // Opening them mustn't pay for a cleaning.
+  put_neighbors(edit before, shuttered, 2, 4)
+  expect broken_rule(before, "ann", state => put_neighbors(edit state, cleaned, 2, 4)) == name
+}
+
 test "nothing that's built is taken down, even if the hours add up" {
   (works, hours_left) = each(
     (Works { ..half_built, storeys: 1 }, 3),

@@ -4,6 +4,7 @@ import json { Json }
 import server/http { Request, Response, SignedIn }
 import server/verbs { Verbs }
 import ./access
+import ./gale
 import ./light { Sectors }
 import ./pattern { Pattern }
 import ./point { Point }
@@ -21,6 +22,7 @@ pub fn add_routes(edit router: http.Router<Text>) {
   router.write("POST /towers/:site/lamps", add_lamp)
   router.write("PUT /towers/:site/pattern", set_pattern)
   router.write("PUT /towers/:site/sectors", set_sectors)
+  router.write("POST /towers/:site/shutters", close_shutters)
   router.write("POST /towers/:site/cleaning", clean)
   router.write("POST /towers/:site/repairs", repair)
 }
@@ -45,6 +47,7 @@ data TowerReply {
   showing: Pattern?,
   soot: Int,
   damage: Int,
+  shuttered: Bool,
 }
 
 TowerReply is Json { writes_null = true }
@@ -76,6 +79,7 @@ fn tower_reply(state: State, site: Site) -> TowerReply {
     showing: light?.pattern,
     soot: condition.soot,
     damage: condition.damage,
+    shuttered: condition.is_shuttered,
   }
 }
 
@@ -136,6 +140,21 @@ fn work(caller: SignedIn<Text>, request: Request, site: Site, job: Job) -> Respo
   })
 }
 
+fn close_shutters(caller: SignedIn<Text>, request: Request, site: Site) -> Response {
+  database.write(request, caller, (state, tx) => {
+    var tower = access.own_tower(state, tx, site)
+    tower.condition.close_shutters(
+      gale.strikes(state.day, site),
+      edit tower.hours_left,
+    ) catch refusal {
+      fail conflict(refusal)
+    }
+
+    state.towers.put(site.name, tower)
+    http.json_of(200, tower_reply(state, site))
+  })
+}
+
 fn clean(caller: SignedIn<Text>, request: Request, site: Site) -> Response {
   help(caller, request, site, :clean)
 }
@@ -163,6 +182,7 @@ fn conflict(refusal: Refusal) -> error.Error {
   match refusal {
     :at_the_limit => error.conflict("The tower has no room for another.", code: "at_the_limit")
     :nothing_to_do => error.conflict("The tower doesn't need that.", code: "nothing_to_do")
+    :no_gale => error.conflict("No gale strikes this tower tonight.", code: "no_gale")
     :not_enough_hours(needed, left) =>
       error.conflict("Hours needed: {needed}. Hours left today: {left}.", code: "not_enough_hours")
   }

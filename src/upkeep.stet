@@ -5,13 +5,15 @@ import ./restoration { Hours, hours_per_day, Level, Refusal, spend }
 
 pub const max_soot = 8
 const cleaning_hours = 2
+const shutters_hours = 2
 
 pub type Soot = Int where 0 <= it <= max_soot
 
 // A tower that's as good as new has the defaults.
 pub data Condition {
   soot: Soot = 0,
-  damage: Size = 0,  // in hours of repair
+  damage: Size = 0,            // in hours of repair
+  is_shuttered: Bool = false,  // until dawn
 }
 
 pub fn gale_damage(storeys: Level) -> Size { 4 + 2 * storeys }
@@ -54,8 +56,20 @@ spec fn Condition.with_chore_done(self, chore: Chore) -> Condition {
   }
 }
 
-// The hours that could still be spent on a tower's upkeep today. The store's rules judge each
-// change by how far this falls, and not by which job was asked for.
+pub fn Condition.close_shutters(edit self, is_struck_tonight: Bool, edit hours_left: Hours) {
+  claim self == Condition { ..old self, is_shuttered: succeeds or old @is_shuttered }
+  claim old hours_left - hours_left == (old self).hours_of_upkeep() - @hours_of_upkeep()
+  claim succeeds == (is_struck_tonight and (old @is_shuttered or old hours_left >= 2))
+
+  if not is_struck_tonight { fail Refusal.no_gale }
+  if @is_shuttered { return }
+  spend(edit hours_left, shutters_hours)
+  @is_shuttered = true
+}
+
+// The hours that it would take to clean and repair a tower, less those spent on its shutters. The
+// store's rules judge each change by how far this falls, and not by which job was asked for. It has
+// to be 0 for a ruin, which has no row to count.
 pub fn Condition.hours_of_upkeep(self) -> Int {
-  @damage + (if @soot > 0 { 2 } else { 0 })
+  @damage + (if @soot > 0 { 2 } else { 0 }) - (if @is_shuttered { 2 } else { 0 })
 }
