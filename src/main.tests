@@ -938,10 +938,25 @@ test "a guest can't change anything, or read who keeps the towers" with scenario
 
 // Four neighbors, whose lights reach the same ships.
 const ruins: List<model.Tower> = [
-  model.Tower { site: "widows_point", place: model.Place { x: 21, y: 13 }, cliff: 2 },
-  model.Tower { site: "st_orrin", place: model.Place { x: 30, y: 16 }, cliff: 1 },
-  model.Tower { site: "cape_sorrow", place: model.Place { x: 37, y: 13 }, cliff: 2 },
-  model.Tower { site: "black_tooth", place: model.Place { x: 44, y: 17 }, cliff: 0 },
+  model.Tower {
+    site: "widows_point",
+    place: model.Place { x: 21, y: 13 },
+    cliff: 2,
+    first_gale: 10,
+  },
+  model.Tower { site: "st_orrin", place: model.Place { x: 30, y: 16 }, cliff: 1, first_gale: 15 },
+  model.Tower {
+    site: "cape_sorrow",
+    place: model.Place { x: 37, y: 13 },
+    cliff: 2,
+    first_gale: 15,
+  },
+  model.Tower {
+    site: "black_tooth",
+    place: model.Place { x: 44, y: 17 },
+    cliff: 0,
+    first_gale: 20,
+  },
 ]
 
 fn draw_job(edit rng: random.Rng) -> model.Job {
@@ -962,6 +977,30 @@ fn send_job(keeper: TestClient, site: Str, job: model.Job) -> Reply {
       sectors = json.object().put("sw", color).put("s", color).put("se", color).finish()
       keeper.put("/towers/{site}/sectors", sectors)
     }
+  }
+}
+
+// Sends a drawn job of upkeep, and holds its reply and every tower to the model.
+fn expect_true_upkeep(
+  keepers: [TestClient],
+  edit standing: List<model.Tower>,
+  today: Int,
+  edit rng: random.Rng,
+) {
+  own = rng.below(4)
+  at = if rng.below(2) == 0 { own } else { rng.below(4) }
+  (keeper, site, hours) = (keepers[own], ruins[at].site, rng.between(1, 6))
+  (job, reply) = match rng.below(4) {
+    0 => (model.Upkeep.cleaning, clean(keeper, site))
+    1 => (model.Upkeep.repairs(hours), repair(keeper, site, hours))
+    else => (model.Upkeep.shutters, shutter(keeper, site))
+  }
+
+  answer: Text = if reply.status() == 200 { "200" } else { refusal(reply) }
+  expect answer == model.keep_up(edit standing, own, at, job, today)
+  for tower in standing {
+    expect fields(keeper.get("/towers/{tower.site}"), "hours_left soot damage shuttered")
+      == "{tower.hours_left} {tower.soot} {tower.damage} {tower.is_shuttered}"
   }
 }
 
@@ -993,16 +1032,20 @@ fn expect_true_sightings(
   }
 }
 
-test "ten days of drawn work, charts and nights agree with a plain model" (seed: Int)
+test "three weeks of drawn work, charts and nights agree with a plain model" (seed: Int)
     with scenarios {
+  set_time_limit(120s)
   with_server(() => {
     (master, keepers) = (log_in("master"), ["ann", "bo", "cy", "di"].map(name => sign_up(name)))
     for at, ruin in ruins { expect adopt(keepers[at], ruin.site).status() == 200 }
 
     var rng = random.new(seed), standing = copy ruins, issue_days = List<Int>()
     var editions: List<List<model.Tower>> = [ruins]
-    for today in 1..=10 {
+    for today in 1..=21 {
       for _ in 0..12 {
+        // The first week all goes on building, so that ships have lights to see.
+        if today > 7 { expect_true_upkeep(keepers, edit standing, today, edit rng) }
+
         (at, job) = (rng.below(4), draw_job(edit rng))
         status = send_job(keepers[at], ruins[at].site, job).status()
         expect status == if standing[at].work(job) { 200 } else { 409 }
@@ -1028,7 +1071,7 @@ test "ten days of drawn work, charts and nights agree with a plain model" (seed:
         expect_true_sightings(logbook, air, standing, editions[edition])
       }
 
-      for edit tower in standing { tower.pass_night() }
+      for edit tower in standing { tower.pass_night(today) }
     }
   })
 }

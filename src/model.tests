@@ -10,12 +10,15 @@ pub data Tower {
   site: Text,
   place: Place,
   cliff: Int,
+  first_gale: Int,
   storeys: Int = 0,
   lamps: Int = 0,
   pattern: Text = "",
   seaward: Text = "white",
   hours_left: Int = 6,
   soot: Int = 0,
+  damage: Int = 0,
+  is_shuttered: Bool = false,
 }
 
 pub type Job = storey | lamp | pattern(Text) | seaward(Text)
@@ -47,12 +50,58 @@ pub fn Tower.work(edit self, job: Job) -> Bool {
   true
 }
 
-pub fn Tower.pass_night(edit self) {
-  if @lamps > 0 and @pattern != "" and @soot < 8 { @soot += 1 }
+pub type Upkeep = cleaning | repairs(Int) | shutters
+
+// The keeper of `towers[own]` works on `towers[at]`. Returns the reply's status and any refusal.
+pub fn keep_up(edit towers: List<Tower>, own: Int, at: Int, job: Upkeep, today: Int) -> Text {
+  var next = copy towers
+  match job {
+    :cleaning => {
+      if next[at].soot == 0 { return "409 nothing_to_do" }
+      next[at].soot = 0
+      next[own].hours_left -= 2
+    }
+    :repairs(hours) => {
+      if next[at].damage == 0 { return "409 nothing_to_do" }
+      for _ in 0..hours {
+        if next[at].damage == 0 { break }
+        next[at].damage -= 1
+        next[own].hours_left -= 1
+      }
+    }
+    :shutters => {
+      if own != at { return "403 not_your_tower" }
+      if not next[at].has_gale(today) { return "409 no_gale" }
+      if not next[at].is_shuttered { next[at].hours_left -= 2 }
+      next[at].is_shuttered = true
+    }
+  }
+
+  if next[own].hours_left < 0 { return "409 not_enough_hours" }
+  towers = next
+  "200"
+}
+
+fn Tower.has_gale(self, night: Int) -> Bool {
+  night >= @first_gale and (night - @first_gale) % 15 == 0
+}
+
+// This is empty while the tower is dark.
+fn Tower.showing(self) -> Text {
+  if @lamps == 0 or @is_shuttered { "" } else if @damage > 0 { "*-" } else { @pattern }
+}
+
+pub fn Tower.pass_night(edit self, night: Int) {
+  if @showing() != "" {
+    if @soot < 8 { @soot += 1 }
+    if @has_gale(night) { @damage = 4 + 2 * @storeys }
+  }
+
+  @is_shuttered = false
   @hours_left = 6
 }
 
-pub fn Tower.as_charted(self) -> Tower { Tower { ..self, soot: 0 } }
+pub fn Tower.as_charted(self) -> Tower { Tower { ..self, soot: 0, is_shuttered: false } }
 
 // What a logbook's JSON says, as a client reads it.
 pub data Logbook is Json { ship: Ship, watches: List<Watch> }
@@ -94,6 +143,6 @@ pub fn Tower.could_give(self, sighting: Sighting, east: Int, south: Int, fog: Fo
   @lamps > 0
     and color != "dark"
     and color == sighting.color
-    and @pattern.repeat(5).contains(sighting.fragment)
+    and @showing().repeat(5).contains(sighting.fragment)
     and 100.0 * F64(east * east + south * south).sqrt() <= F64(range * fog.visibility)
 }
