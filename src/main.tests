@@ -903,6 +903,33 @@ test "whatever fails, a retried repair is done once and paid for once" with scen
   })
 }
 
+// The program from before soot and gales ran `play_opening` in a scene, and went on to day 12.
+// These are the files that it left, and its report of night 10.
+const old_store = embed "before_upkeep/store/"
+const old_night: Str = embed "before_upkeep/night_10.json"
+
+test "data from before soot and gales opens with clean, sound towers" with scenarios {
+  scenarios.run(main, autostart: false, () => {
+    for (name, contents) in old_store { scenarios.write_file("data/{name}", contents) }
+    start([])
+    master = log_in("master")
+    coast = master.get("/towers")
+    for at in 0..12 {
+      expect fields(coast, "towers.{at}.soot towers.{at}.damage towers.{at}.shuttered")
+        == "0 0 false"
+    }
+
+    expect fields(master.get("/towers/gull_ness"), "keeper showing range") == `"ann" "**--" 9`
+    expect damaged(master, 10) == "[]"
+    expect master.get("/nights/10").body.replace(`,"damaged":[]`, "") == old_night
+    expect fields(master.get("/coast"), "day next_gale") == "12 {second_gale}"
+    expect master.get("/charts").json_at("out_of_date") == "[]"
+
+    go_to_day(master, 16)
+    expect damaged(master, 15) == `["st_orrin"]`
+  })
+}
+
 // A keeper with a lit tower, on a coast that has a chart and a night behind it.
 fn set_up_keeper(name: Str) -> Customer {
   site = if name == access_test.names[0] { "st_orrin" } else { "cape_sorrow" }
