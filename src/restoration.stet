@@ -132,3 +132,15 @@ pub spec fn Works.earns(self, light: Light, condition: Condition) -> Bool {
     and light.range == min(horizon, reach)
     and light.colored_range == min(horizon, reach - reach.ceil_div(3))
 }
+
+// However long a tower is neglected, it stays lit in the same sectors, and never outshines its
+// chart.
+pub proof fn wear_only_dims(works: Works, site: Site, condition: Condition) {
+  require not condition.is_shuttered
+  claim match (works.light(site), works.light(site, condition)) {
+    (some(built), some(worn)) => worn.sectors == built.sectors
+      and min(built.range, 6) <= worn.range <= built.range
+      and min(built.colored_range, 4) <= worn.colored_range <= built.colored_range
+    (built, worn) => built is none and worn is none
+  }
+}

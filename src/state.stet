@@ -141,6 +141,10 @@ pub fn State.latest_chart(self) -> Chart { @chart_on(@day) }
 
 // Whether tonight's gale strikes the tower that's stored under this name.
 fn State.is_struck(self, name: Str) -> Bool {
+  claim every site: Site {
+    if site.name == name { result == gale.strikes(@day, site) }
+  }
+
   Site.from_name(name) is some(site) and gale.strikes(@day, site)
 }
 

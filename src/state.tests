@@ -1,6 +1,7 @@
 // These tests break each rule in `State.rules` on purpose. The routes never do, so nothing else
 // would notice if a rule were weakened or removed.
 
+import ./light { Sectors }
 import ./pattern
 
 fn kept_by(id: Str) -> Tower { Tower { keeper: Keeper { id, name: id } } }
@@ -261,6 +262,27 @@ test "a new night ends today, and has the lights as they stood" {
   })
 
   expect rule == "a new night ends today, and has the lights as they stood"
+}
+
+test "a free tower wears too, even if all of its sectors are dark" {
+  sectors = Sectors {
+    n: :dark,
+    ne: :dark,
+    e: :dark,
+    se: :dark,
+    s: :dark,
+    sw: :dark,
+    w: :dark,
+    nw: :dark,
+  }
+
+  var state = State { day: 20 }
+  state.towers.put("far_ness", Tower { works: Works { ..half_built, storeys: 5, sectors } })
+  state.towers.put("tarn_quay", Tower { works: Works { ..half_built, pattern: none } })
+  state.towers.put("the_needle", Tower { works: half_built })
+  expect state.pass_night(1).damaged == [:the_needle, :far_ness]
+  expect state.tower(:far_ness).condition == Condition { soot: 1, damage: 14 }
+  expect state.tower(:tarn_quay).condition == Condition {}
 }
 
 test "a reported night never changes" {
