@@ -3,7 +3,7 @@
 An HTTP service for a cooperative game. Up to twelve supporters each restore a ruined lighthouse and
 choose its flash pattern. Each night twelve ships catch fragments of those patterns through fog,
 match them against their charts, and steer for harbor. A night is perfect if they all arrive. See how
-many perfect nights in a row your coast can manage.
+many perfect nights in a row your coast can manage, as soot gathers and gales strike.
 
 ## Run it
 
@@ -44,6 +44,9 @@ them from joining again, change the invitation first.
 the password leaks, start the server with a new `HARBOR_MASTER` name, which no member has, and a new
 password. Then log in to the old account, and delete it with `DELETE /me`.
 
+**Upgrade** by starting the new build on the same data. A coast from before soot and gales opens with
+clean, sound towers. Take a backup first, since the old build won't open what the new one has written.
+
 ## How to play
 
 Each tower has six hours of work a day, which can't be saved up. It's lit once it has a lamp and a
@@ -65,6 +68,38 @@ pattern, and its range is the lesser of its horizon and its lamps' reach.
 - **Light the whole way in.** Without a known light, a navigator grows less sure of the ship's place,
   and anchors sooner than risk the rocks. Land hides a light, and fog cuts up to 30% off its range.
 
+### Soot, gales and good neighbors
+
+**Soot.** After the ships have sailed, each tower that shone gains 1 soot, up to 8. Each takes a mile
+off the lamps' reach, but never below 6. Red and green get two thirds of what's left, rounded down.
+
+**Gales.** On night 10, and every fifth night after, a gale strikes four towers: the western four, then
+the middle, then the eastern, and round again. It changes no fog or tide. After the ships have sailed,
+each of the four that shone has its damage set to 4 hours, plus 2 for each storey.
+
+**The reserve light.** A tower with any damage flashes `*-`, with its usual sectors and range. It keeps
+its chosen pattern, and shows it again once the damage is 0. You can go on building meanwhile.
+
+| Job | Who | Hours | What it does |
+|-|-|-|-|
+| Cleaning | any keeper | 2 | Removes all soot |
+| Repairs | any keeper | 1 to 6 | Removes as much damage as you ask, or what's left, and costs just the hours removed |
+| Shutters | its keeper | 2 | The tower is dark tonight, gains no soot or damage, and opens at dawn. Repeating it is free |
+
+- **Agree on who stays lit.** Shutters save a tower, but ships need its light. They only close when a
+  gale strikes that tower tonight, and otherwise get 409 `no_gale`.
+- **Help each other.** You may clean or repair any tower, even a free one. The hours come from your own
+  tower, which you then can't give up until tomorrow. A member with no tower gets 403 `not_a_keeper`.
+  With nothing to clean or repair, it's 409 `nothing_to_do`, ahead of `not_enough_hours`.
+- **Mind the charts.** They list a light as if it were clean and open, but they do show the reserve
+  `*-`. Ships learn of damage only from their charts, and both damage and repair can put one out of date.
+
+`GET /coast` has `next_gale`, with its `night`, which may be tonight, and its `sites`. A night's summary
+lists the towers that its gale `damaged`. Both lists run west to east. A tower has its `soot`, its
+`damage`, whether it's `shuttered`, and the pattern that it's `showing` tonight. Its `lamp_reach`, `range`
+and `colored_range` allow for soot. While it's dark, `showing` and both ranges are null. `pattern` and
+`same_pattern_as` go by the chosen patterns. Nights and maps have the lights as they really shine.
+
 ## Routes
 
 | Route | Who | What |
@@ -72,15 +107,18 @@ pattern, and its range is the lesser of its horizon and its lamps' reach.
 | `POST /join`, `POST /login` | anyone | Send `name` and `password`, and get a bearer token. Joining may take an `invitation` too |
 | `POST /logout`, `DELETE /me` | members | Leave. After ten minutes, deleting an account takes its `password` |
 | `DELETE /members/:name` | harbor master | Remove a member who isn't a harbor master, and free their tower |
-| `GET /coast`, `/coast/map.svg` | anyone | The day, the harbors and the map, or a picture of where the lights reach |
-| `GET /towers`, `/towers/:site` | members | Keepers, work done and what the next job costs |
+| `GET /coast`, `/coast/map.svg` | anyone | The day, the next gale, the harbors and the map, or a picture of where the lights reach |
+| `GET /towers`, `/towers/:site` | members | Keepers, work done, wear and what the next job costs |
 | `POST /towers/:site/keeper` | members | Adopt a free tower |
 | `DELETE /towers/:site/keeper` | its keeper, harbor master | Free it |
 | `POST /towers/:site/storeys`, `/lamps` | its keeper | Add one |
 | `PUT /towers/:site/pattern` | its keeper | `{"pattern":"**-*--"}` |
 | `PUT /towers/:site/sectors` | its keeper | `{"sw":"red","se":"green"}`. The rest are white |
+| `POST /towers/:site/shutters` | its keeper | Close it against tonight's gale |
+| `POST /towers/:site/cleaning` | any keeper | Remove its soot |
+| `POST /towers/:site/repairs` | any keeper | `{"hours":3}`. Like every job, it answers with the tower in the path |
 | `GET /charts`, `/charts/:edition` | members | The latest chart and the towers that it's wrong about, or any edition |
-| `POST /charts` | harbor master | Issue a chart of the lights as they are now |
+| `POST /charts` | harbor master | Issue a chart of the lights as they are now, but clean and open |
 | `POST /nights` | harbor master | End the day now. It also ends at midnight UTC |
 | `GET /nights?limit=&from=` | members | Each night's totals, newest first. Pass `next` as `from` |
 | `GET /nights/:night` | members | Who arrived, waited or mistook a light, and how each light was read |
@@ -117,8 +155,11 @@ panic, and those about stored data trust the library's store and sign-in.
   that color's range in that night's fog. Its beats are a true piece of the pattern, as many as that
   fog allows. Each fog's numbers, reading the map, looking up a sector by its compass point, and that
   lookouts do catch glimpses are only tested.
-- A night is stored with just the lights that the towers had earned by that evening, with the ranges
-  in the table above. Its twelve ships sailed past those lights and no others, by all the rules above.
+- A night is stored with just the lights that the towers gave that evening: none from a shuttered
+  tower, `*-` from a damaged one, and the ranges in the table above, allowing for soot. Its twelve ships
+  sailed past those lights and no others, by all the rules above.
+- Cleaned, repaired and open, a light is exactly what was built. Soot and damage never put it out,
+  change its sectors or lengthen its range.
 
 **Reports**
 - A night's totals count its ships' outcomes. Its report has each ship with its own chart's edition
@@ -126,9 +167,13 @@ panic, and those about stored data trust the library's store and sign-in.
   logbook's lines, and the routes that find a night and send it as JSON are only tested.
 
 **Work**
-- A job does just what was asked, at its price in hours. It's only refused for lack of room or hours,
-  and then costs nothing. A night gives every tower its six hours back, and leaves the rest of it alone.
-  That each route asks for the right job, and lets the keeper in, is only tested.
+- A job does just what was asked, at its price in hours. It's only refused for lack of room, of hours,
+  of anything to clean or repair, or of a gale, and then costs nothing. That each route asks for the
+  right job on the right tower, lets the right keepers in, and names the right refusal is only tested.
+- A night gives every tower its six hours back, opens it, adds just the soot and damage described
+  above, and leaves the rest of it alone. Gales strike on just the nights and towers given above, and
+  a night is stored with just the towers that were damaged. The order of that list, the forecast in
+  `next_gale`, and sending any of this as JSON are only tested.
 
 **Members**
 - `POST /join` is the only route that uses the library's sign-up by password, and it signs nobody up
@@ -138,13 +183,16 @@ panic, and those about stored data trust the library's store and sign-in.
   keeper in place. That it's done by the time of the harbor master's reply is only tested.
 
 **Every route and background job.** These are also checked on every change, as the server runs.
-- Nobody but its keeper works on a tower, and nobody but its keeper or the harbor master frees it.
-- All work comes out of the day's six hours, no storey or lamp is taken down, and a pattern is never
-  taken away.
+- Nobody but its keeper changes a tower's storeys, lamps, sectors or chosen pattern, spends its hours
+  or shutters it, and nobody but its keeper or the harbor master frees it.
+- All work, on any tower, comes once out of the day's six hours of a tower that the worker keeps. No
+  storey or lamp is taken down, and a pattern is never taken away.
+- Soot and damage only come with a night. Shutters only close for that night's gale, and only open at
+  dawn.
 - A new day only comes after a night. A new night ends the day, and has the lights as they stood.
   That a keeper can't call a night, and so get more hours, is only tested.
 - Only the harbor master issues a chart. It's the next edition, is dated today, and has the lights as
-  they are.
+  they would be if clean and open, with `*-` for a damaged one.
 - An issued chart and a stored night never change. A night's stories and picture aren't stored, and
   are made from its logbooks when they're read.
 
@@ -161,5 +209,7 @@ Besides what's named above:
 - That the invitation's phrase is in no reply, log or stored file.
 - When night falls, who may call one, who may read what, and the count of perfect nights.
 - The pictures, requests that race, and recovery from crashes and disk faults.
-- That the routes put all of this together. A test plays ten days of drawn work, charts and nights over
-  HTTP, and holds the hours, the charts carried and every sighting to a plain model in src/model.tests.
+- That data from before soot and gales still opens, on a sample in src/before_upkeep.
+- That the routes put all of this together. A test plays three weeks of drawn work, upkeep, charts and
+  nights over HTTP, and holds the hours, the wear, the charts carried and every sighting to a plain
+  model in src/model.tests.
