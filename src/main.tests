@@ -940,10 +940,25 @@ fn set_up_keeper(name: Str) -> Customer {
   Customer { people: [keeper], staff: [master] }
 }
 
+// The search seldom meets a gale by chance, so the first keeper plays through one, beside a
+// neighbor.
+fn set_up_weathered_keeper(name: Str) -> Customer {
+  customer = set_up_keeper(name)
+  if name != access_test.names[0] { return customer }
+  (keeper, master) = (customer.people[0], customer.staff[0])
+  _ = light_up("neighbor", "kettle_ness", "**-")
+  go_to_day(master, 15)
+  expect shutter(keeper, "st_orrin").status() == 200
+  go_to_day(master, 16)
+  expect repair(keeper, "kettle_ness", 2).status() == 200
+  customer
+}
+
 // This sends thousands of generated requests, and fails if one breaks a rule in state.stet, causes
 // a panic or gets a 500.
 test "no sequence of requests breaks a rule" (seed: request_search.Seed) with scenarios {
-  request_search.run(with_server, seed, set_up_keeper)
+  set_time_limit(120s)
+  request_search.run(with_server, seed, set_up_weathered_keeper)
 }
 
 test "a guest can't change anything, or read who keeps the towers" with scenarios {
