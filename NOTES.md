@@ -1,7 +1,8 @@
 # Notes
 
 ## Open questions about the spec
-- **Should the harbor master be able to help with every free tower's hours?** They could already adopt, work on and free each free tower in turn. Helping comes out of whichever tower they keep at the time, so they can now spend all of those hours on cleaning and repairs anywhere. Each hour is still spent only once.
+- **Should a night that's already been reported take a tower's new title?** The ticket says that a tower goes by it "from then on", and rule 6 says that a reported night never changes. So each night's stories and map keep the titles that the towers had when it fell.
+- **Should the harbor master be able to strike out an offensive title?** Today they can free the tower, adopt it and give it another. But if a night fell meanwhile, that title stays on its map, which anyone can see, even once its author's account is removed.
 
 ## Rules that must always hold
 1. A ship steers only by what it saw and the chart it sailed with.
@@ -16,6 +17,8 @@
 10. Only I or the harbor master can remove my account, and removing it takes nothing from my tower and gives it no more hours.
 11. Neither weather nor a helper ever changes my storeys, lamps, sectors or chosen pattern, and no helper spends my hours. Cleaned, repaired and open, my light is exactly what I built.
 12. Ships see only what really shone: never a shuttered light, one beyond its sooted range, or anything but `*-` from a damaged tower.
+13. Nobody but its keeper changes a tower's title, and no two towers ever have the same one.
+14. A title changes no light, no hours and no ship's course.
 
 ## Other rules
 - A coast has twelve towers, one to a supporter. A thirteenth can watch, but has to wait for a tower to be given up.
@@ -23,7 +26,7 @@
 - Night falls at midnight UTC, and whenever the harbor master calls it.
 - A glimpse gives the light's exact bearing and distance, so one recognized light fixes a ship's place.
 - Fog and tide may spoil a night even on a finished coast.
-- The harbor master may keep a tower too, and may work on each free tower in turn.
+- The harbor master may keep a tower too, and may work on each free tower in turn, or help anywhere with its hours.
 - A keeper's login name is shown to other members.
 - The harbor master's account is made once for each name in `HARBOR_MASTER`. A new `HARBOR_MASTER_PASSWORD` doesn't change its password, and if the account is deleted, it takes a new name to make another.
 - The last harbor master's `DELETE /me` is refused before any password is asked for or checked.
@@ -35,6 +38,9 @@
 - A tower shone if it had a lamp and a pattern and wasn't shuttered, even if no ship saw it or all of its sectors are dark.
 - Shutters can't be opened before dawn. An unlit tower may be shuttered too, for the same two hours. Anyone but its keeper gets 403 `not_your_tower`, even a member with no tower, and `no_gale` comes ahead of `not_enough_hours`.
 - For cleaning and repairs, bad input is refused first, then `not_a_keeper`, and then `nothing_to_do`.
+- Only plain spaces (U+0020) are dropped from a title's ends. A tab or a line break there is refused, like any other control character (U+0000 to U+001F, and U+007F to U+009F). A guest's 401 and an unknown site's 404 come ahead of a bad title's 400.
+- Titles that only look alike are different, such as `Síle` and `SÍLE`, or two that are spaced differently. A tower may take a harbor's or a ship's name.
+- A map shows U+FFFE or U+FFFF in a title as U+FFFD, since XML can't hold them.
 - A pattern is shown in its shortest form, from the beat that puts the most light first, so `-*--**` comes back as `**-*--`.
 - A sector is named for where the ship lies from the tower, so `s` is seen from the south.
 - A line of sight that grazes a corner of land is blocked. Reefs hide nothing, and no height sees over land.
