@@ -114,7 +114,7 @@ fn tower_mark(site: Site, lights: [Light]) -> Html {
   """
     <g text-anchor="{anchor}" stroke="#081c3d" stroke-width="3" paint-order="stroke" stroke-linejoin="round">
     <path d="M{x - 6} {y + 8}l3 -17h6l3 17z" fill="{fill}"/>
-    <text x="{x}" y="{y - 14}" font-size="13" fill="#e8e2cf">{site.title}</text>
+    <text x="{x}" y="{y - 14}" font-size="13" fill="#e8e2cf">{site.first_title}</text>
     <text x="{x}" y="{y + 22}" font-size="11" font-family="sans-serif" fill="{fill}">{flashes}</text>
     </g>
     """

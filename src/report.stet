@@ -137,7 +137,8 @@ pub fn story(voyage: Voyage) -> Text {
   }
 
   opening = "The {voyage.ship.vessel} {voyage.ship.name}"
-  errors = mistakes(voyage).map(mistake => "{mistake.saw.title} for {mistake.took_it_for.title}")
+  errors = mistakes(voyage)
+    .map(mistake => "{mistake.saw.first_title} for {mistake.took_it_for.first_title}")
   if not errors.is_empty() {
     return "{opening} mistook {errors.join(", then ")}, and {ending}."
   }
@@ -151,11 +152,11 @@ fn reason_to_wait(voyage: Voyage) -> Text {
   is_in_sight = voyage.log.last()?.sighting is not none
   match last.reading {
     :recognized(site) | :guessed(site) if is_in_sight =>
-      "She had {site.title} in sight, but found no safe way on."
+      "She had {site.first_title} in sight, but found no safe way on."
     :recognized(site) | :guessed(site) =>
-      "She lost sight of {site.title}, and found no light to go on by."
-    :unsure(sites) => "She couldn't tell {sites.map(site => "{site.title}").join(" from ")}."
-    :not_on_chart => "She saw {last.light.title}, but nothing on her chart fitted it."
+      "She lost sight of {site.first_title}, and found no light to go on by."
+    :unsure(sites) => "She couldn't tell {sites.map(site => "{site.first_title}").join(" from ")}."
+    :not_on_chart => "She saw {last.light.first_title}, but nothing on her chart fitted it."
   }
 }
 

@@ -57,7 +57,7 @@ fn tower_reply(state: State, site: Site) -> TowerReply {
   light = works.light(site, condition)
   TowerReply {
     site,
-    title: site.title,
+    title: site.first_title,
     place: site.place(),
     keeper: keeper?.name,
     hours_left,

@@ -1,0 +1,42 @@
+// What the towers are called. Each begins with the title that the old survey gave its site.
+
+import json { Json }
+import ./sites { Site }
+
+const max_characters = 24
+
+// A title that a keeper has chosen.
+pub type Title { pub readonly words: Text }
+
+pub Title is Equal
+pub Title is Json
+
+pub Title is Shown {
+  fn text(self) -> Text { @words }
+}
+
+pub Title is FromText {
+  misfit = "must be 1 to 24 characters, with no control characters"
+
+  fn read(text: Str) -> Title? {
+    words = text.trim_chars(" ")
+    if not (1 <= words.char_count() <= max_characters) or words.has_controls() { return none }
+    Title { words }
+  }
+}
+
+// Every tower's title at one time.
+pub data Titles { chosen: Map<Site, Title> = Map() }
+
+pub fn Titles.of(self, site: Site) -> Text {
+  if @chosen.get(site) is some(title) { title.words } else { site.first_title }
+}
+
+// Whether a tower other than the one at `site` has this title, or began with it.
+pub fn Titles.is_taken(self, words: Str, site: Site) -> Bool {
+  Site.all.any(other => {
+    other != site and (is_same(words, @of(other)) or is_same(words, other.first_title))
+  })
+}
+
+fn is_same(one: Str, other: Str) -> Bool { one.lower_ascii() == other.lower_ascii() }

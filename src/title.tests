@@ -1,0 +1,28 @@
+test "a title loses the spaces at its ends, and is otherwise kept as it was written" {
+  words = each("M", "oLD  Meg", "Meg & <Tom>", "\u{a0}Meg\u{3000}", "Si\u{301}le", "a\u{200d}b")
+  padding = " ".repeat(each(0, 1, 30))
+  expect Title.read("{padding}{words}{padding}")?.words == words
+}
+
+test "a title has 1 to 24 code points, however many bytes they take" {
+  (character, count) = (each("a", "í", "灯", "🕯", "\u{301}"), each(0, 1, 24, 25))
+  expect (Title.read(" {character.repeat(count)} ") is not none) == (count is 1 | 24)
+}
+
+test "a title has no control character, even at an end" {
+  control = each("\0", "\t", "\n", "\r", "\u{1f}", "\u{7f}", "\u{85}", "\u{9f}")
+  expect Title.read(each("{control}Meg", "Old{control}Meg", "Meg{control}")) is none
+}
+
+test "a title is taken if another tower has it or began with it, in capitals or not" {
+  var titles = Titles {}
+  titles.chosen[:st_orrin] = Title { words: "Síle [1]" }
+  expect titles.of(:st_orrin) == "Síle [1]" and titles.of(:far_ness) == "Far Ness"
+  for words in ["Síle [1]", "síLE [1]", "St Orrin", "ST ORRIN"] {
+    expect titles.is_taken(words, :far_ness) and not titles.is_taken(words, :st_orrin)
+  }
+
+  for words in ["SÍLE [1]", `Síle {1}`, "Síle", "St  Orrin", "far ness", "Orrinmouth"] {
+    expect not titles.is_taken(words, :far_ness)
+  }
+}
