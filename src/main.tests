@@ -930,6 +930,133 @@ test "data from before soot and gales opens with clean, sound towers" with scena
   })
 }
 
+fn set_title(client: TestClient, site: Str, title: Str) -> Reply {
+  client.put("/towers/{site}/title", json.object().put("title", title).finish())
+}
+
+fn title_of(client: TestClient, site: Str) -> Text { client.get("/towers/{site}").text_at("title") }
+
+// On day 1, Ann spends all of her hours on lighting St Orrin, and Bo only adopts The Maiden.
+fn adopt_two_towers() -> (TestClient, TestClient) {
+  (ann, bo) = (sign_up("ann"), sign_up("bo"))
+  expect adopt(ann, "st_orrin").status() == 200 and adopt(bo, "the_maiden").status() == 200
+  for _ in 0..2 {
+    expect ann.post("/towers/st_orrin/lamps", "").status() == 200
+  }
+
+  expect set_pattern(ann, "st_orrin", "**--").int_at("hours_left") == 0
+  (ann, bo)
+}
+
+test "a keeper names their tower with no hours left, and the title outlasts a crash"
+    with scenarios {
+  with_server(() => {
+    (ann, _) = adopt_two_towers()
+    before = ann.get("/towers").body
+    expect fields(set_title(ann, "st_orrin", "  Old Meg "), "title site range hours_left")
+      == `"Old Meg" "st_orrin" 4 0`
+    expect ann.get("/towers").body == before.replace("St Orrin", "Old Meg")
+
+    kill()
+    start([])
+    expect ann.get("/towers").body == before.replace("St Orrin", "Old Meg")
+    expect set_title(ann, "st_orrin", "  Old Meg ").status() == 200
+  })
+}
+
+test "a title that another tower has or began with is refused" with scenarios {
+  with_server(() => {
+    (ann, bo) = adopt_two_towers()
+    expect set_title(ann, "st_orrin", "Old Meg").status() == 200
+    for title in ["old MEG", "St Orrin", "far ness", " Old Meg "] {
+      expect refusal(set_title(bo, "the_maiden", title)) == "409 title_taken"
+    }
+
+    expect title_of(bo, "the_maiden") == "The Maiden"
+    expect fields(set_title(ann, "st_orrin", "OLD MEG"), "title") == `"OLD MEG"`
+    expect fields(set_title(ann, "st_orrin", "St Orrin"), "title") == `"St Orrin"`
+    expect fields(set_title(bo, "the_maiden", "Old Meg"), "title") == `"Old Meg"`
+  })
+}
+
+test "a title that's too long, blank or broken is refused, and the old one stays" with scenarios {
+  with_server(() => {
+    (ann, _) = adopt_two_towers()
+    expect set_title(ann, "st_orrin", "Síle's Light on the Rock").status() == 200
+    for title in ["Síle's Light on the Rocks", "", "   ", "Old\nMeg"] {
+      expect set_title(ann, "st_orrin", title).status() == 400
+    }
+
+    for body in [`{}`, `{"title":null}`, `{"title":7}`, `{"title":"\ud800"}`] {
+      expect ann.put("/towers/st_orrin/title", body).status() == 400
+    }
+
+    expect title_of(ann, "st_orrin") == "Síle's Light on the Rock"
+  })
+}
+
+test "only its keeper names a tower, though bad input is refused first" with scenarios {
+  with_server(() => {
+    (_, bo) = adopt_two_towers()
+    for other in [bo, sign_up("di"), log_in("master")] {
+      for site in ["st_orrin", "far_ness"] {
+        expect refusal(set_title(other, site, "Old Meg")) == "403 not_your_tower"
+      }
+    }
+
+    expect refusal(set_title(bo, "st_orrin", "Far Ness")) == "403 not_your_tower"
+    expect set_title(bo, "st_orrin", "").status() == 400
+    expect set_title(anonymous(), "st_orrin", "").status() == 401
+    expect set_title(bo, "atlantis", "").status() == 404
+    expect title_of(bo, "st_orrin") == "St Orrin"
+  })
+}
+
+test "a title isn't work, dates no chart, and stays with a tower that's given up" with scenarios {
+  with_server(() => {
+    (ann, bo) = adopt_two_towers()
+    (di, master) = (sign_up("di"), log_in("master"))
+    expect master.post("/charts", "").int_at("edition") == 1
+    expect set_title(ann, "st_orrin", "Old Meg").status() == 200
+    expect fields(set_title(bo, "the_maiden", "The Candle"), "hours_left") == "6"
+    expect master.get("/charts").json_at("out_of_date") == "[]"
+    expect refusal(master.post("/charts", "")) == "409 nothing_new"
+
+    expect bo.delete("/towers/the_maiden/keeper").status() == 204
+    expect refusal(set_title(bo, "the_maiden", "Still Mine")) == "403 not_your_tower"
+    expect title_of(bo, "the_maiden") == "The Candle"
+    expect fields(adopt(di, "the_maiden"), "title") == `"The Candle"`
+    expect fields(set_title(di, "the_maiden", "Wee Tam"), "title") == `"Wee Tam"`
+  })
+}
+
+test "a title stays when its keeper leaves, is removed or is relieved" with scenarios {
+  with_server(() => {
+    (ann, master) = (adopt_two_towers().0, log_in("master"))
+    expect set_title(ann, "st_orrin", "Old Meg").status() == 200
+    path = each("/me", "/members/ann", "/towers/st_orrin/keeper")
+    caller = if path == "/me" { ann } else { master }
+    expect caller.delete(path).status() == 204
+    wait(day)
+    expect fields(master.get("/towers/st_orrin"), "keeper title") == `null "Old Meg"`
+  })
+}
+
+test "when two keepers send the same title at once, only one gets it" with scenarios {
+  with_server(() => {
+    (ann, bo) = adopt_two_towers()
+    rivals = [(ann, "st_orrin"), (bo, "the_maiden")]
+    replies = simulate(only: [], () => {
+      tasks.map(rivals, ((keeper, site)) => set_title(keeper, site, "Old Meg"))
+    })
+
+    loser = if replies[0].status() == 200 { 1 } else { 0 }
+    expect replies[1 - loser].status() == 200 and refusal(replies[loser]) == "409 title_taken"
+    expect rivals.map(((keeper, site)) => title_of(keeper, site))
+      == if loser == 1 { ["Old Meg", "The Maiden"] } else { ["St Orrin", "Old Meg"] }
+  })
+}
+
 // A keeper with a lit tower, on a coast that has a chart and a night behind it.
 fn set_up_keeper(name: Str) -> Customer {
   site = if name == access_test.names[0] { "st_orrin" } else { "cape_sorrow" }
@@ -937,6 +1064,7 @@ fn set_up_keeper(name: Str) -> Customer {
   expect master.post("/charts", "").status() == 201
   expect master.post("/nights", "").status() == 201
   expect keeper.put("/towers/{site}/sectors", `{"s":"red"}`).status() == 200
+  expect set_title(keeper, site, "Light of {site}").status() == 200
   Customer { people: [keeper], staff: [master] }
 }
 

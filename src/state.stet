@@ -8,6 +8,7 @@ import ./light { Light }
 import ./night { Night, simulate_night }
 import ./restoration { Hours, hours_between, hours_per_day, Works }
 import ./sites { Site }
+import ./title { Titles }
 import ./upkeep { Condition, gale_damage, max_soot }
 
 pub const harbor_master_role = 1
@@ -69,6 +70,7 @@ pub type State {
   // By the site's name. A tower that nobody has ever adopted has no row.
   pub towers: store.Table<Text, Tower, store.InMemory, TowerIndexes> = store.Table(),
   pub charts: store.Table<Int, Chart> = store.Table(),  // by edition, from 1
+  pub titles: Titles = Titles {},
 
   // Only `pass_night` writes these two, so its claims cover every night that's stored.
   pub readonly nights: store.Table<Int, Night> = store.Table(),  // by the day that each one ended
@@ -198,7 +200,7 @@ pub fn State.remove_member(edit self, member_id: Str) {
   }
 
   // A new table won't compile until it's listed here.
-  State { towers: _, charts: _, nights: _, day: _ } = self
+  State { towers: _, charts: _, titles: _, nights: _, day: _ } = self
   (name, tower) = @towers.find(it => it.keeper, member_id) else return
   @towers.put(name, Tower { ..tower, keeper: none })
 }
@@ -214,13 +216,18 @@ fn all_tower_changes(before: State, after: State, holds: fn(Tower, Tower) -> Boo
   })
 }
 
+// Whether `holds` is true of each site whose title changed.
+fn all_title_changes(before: State, after: State, holds: fn(Site) -> Bool) -> Bool {
+  Site.all.all(site => after.titles.of(site) == before.titles.of(site) or holds(site))
+}
+
 pub State is saved_state.Stored {
   keeps_members = true
   keeps_jobs = true
 
   fn rules(before: State, after: State, edit tx: Tx) {
     // A new table won't compile until it's listed here.
-    State { towers, charts, nights, day } = after
+    State { towers, charts, titles, nights, day } = after
 
     is_harbor_master = tx.role >= harbor_master_role
 
@@ -290,6 +297,24 @@ pub State is saved_state.Stored {
     kept_fair_shutters =
       tx.keeps_rule("only its keeper shutters a tower, for a gale, and until dawn", fair_shutters)
     proved require kept_fair_shutters
+
+    named_by_keeper =
+      all_title_changes(before, after, site => before.tower(site).is_kept_by(tx.user_id))
+    kept_named_by_keeper = tx.keeps_rule("only its keeper changes a tower's title", named_by_keeper)
+    proved require kept_named_by_keeper
+
+    free_titles =
+      all_title_changes(before, after, site => not titles.is_taken(titles.of(site), site))
+    kept_free_titles =
+      tx.keeps_rule("no tower takes a title that another has, or began with", free_titles)
+    proved require kept_free_titles
+
+    only_a_name = all_title_changes(before, after, _ => {
+      day == before.day and all_tower_changes(before, after, (was, now) => now == was)
+    })
+
+    kept_only_a_name = tx.keeps_rule("a title changes no light and no hours", only_a_name)
+    proved require kept_only_a_name
 
     kept_charts =
       tx.keeps_rule("an issued chart never changes", charts.all_old_rows(before.charts, _ => false))

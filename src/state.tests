@@ -3,6 +3,7 @@
 
 import ./light { Sectors }
 import ./pattern
+import ./title { Title }
 
 fn kept_by(id: Str) -> Tower { Tower { keeper: Keeper { id, name: id } } }
 
@@ -205,6 +206,46 @@ test "a pattern can be changed, but not taken away" {
   changed = Tower { ..before.tower(:gull_ness), works, hours_left: 5 }
   rule = broken_rule(before, "ann", state => state.towers.put("gull_ness", changed))
   expect (rule is none) == (new_pattern is not none)
+}
+
+fn put_title(edit state: State, site: Site, words: Str) {
+  state.titles.chosen[site] = Title.read(words) else panic("not a title")
+}
+
+test "only its keeper changes a tower's title" {
+  (user_id, site) = (each("ann", "bo", "master", ""), each(Site.gull_ness, Site.far_ness))
+  is_keeper = user_id == "ann" and site is :gull_ness
+  expect is_allowed(user_id, state => put_title(edit state, site, "Old Meg")) == is_keeper
+
+  var named = with_one_light()
+  put_title(edit named, site, "Old Meg")
+  expect (broken_rule(named, user_id, state => state.titles = Titles {}) is none) == is_keeper
+}
+
+test "no tower takes a title that another has, or began with" {
+  var before = with_neighbors()
+  put_title(edit before, :gull_ness, "Old Meg")
+  words = each("old MEG", "Gull Ness", "st orrin")
+  expect broken_rule(before, "bo", state => put_title(edit state, :far_ness, words))
+    == "no tower takes a title that another has, or began with"
+}
+
+test "a title changes no light and no hours" {
+  rule = broken_rule(with_neighbors(), "ann", state => {
+    put_title(edit state, :gull_ness, "Old Meg")
+    put_neighbors(edit state, cleaned, 2, 4)
+  })
+
+  expect rule == "a title changes no light and no hours"
+}
+
+test "a title changes no ship's course" (seed: Int) {
+  var plain = with_one_light()
+  plain.towers.put("st_orrin", Tower { works: Works { ..half_built, storeys: 5, lamps: 5 } })
+  plain.charts.put(1, Chart { edition: 1, issued_on_day: 1, lights: plain.lights_to_chart() })
+  var named = copy plain
+  for site in Site.all { put_title(edit named, site, "Light {99 - Int(site)}") }
+  expect named.pass_night(seed).voyages == plain.pass_night(seed).voyages
 }
 
 test "an issued chart never changes" {

@@ -11,6 +11,7 @@ import ./point { Point }
 import ./restoration { Hours, hours_to_raise, Job, Refusal }
 import ./sites { Site }
 import ./state { database, Keeper, State, Tower }
+import ./title { Title }
 import ./upkeep { Chore, RepairHours }
 
 pub fn add_routes(edit router: http.Router<Text>) {
@@ -18,6 +19,7 @@ pub fn add_routes(edit router: http.Router<Text>) {
   router.read("GET /towers/:site", show)
   router.write("POST /towers/:site/keeper", adopt)
   router.write("DELETE /towers/:site/keeper", release)
+  router.write("PUT /towers/:site/title", set_title)
   router.write("POST /towers/:site/storeys", add_storey)
   router.write("POST /towers/:site/lamps", add_lamp)
   router.write("PUT /towers/:site/pattern", set_pattern)
@@ -57,7 +59,7 @@ fn tower_reply(state: State, site: Site) -> TowerReply {
   light = works.light(site, condition)
   TowerReply {
     site,
-    title: site.first_title,
+    title: state.titles.of(site),
     place: site.place(),
     keeper: keeper?.name,
     hours_left,
@@ -110,6 +112,20 @@ fn release(caller: SignedIn<Text>, request: Request, site: Site) -> Response {
     tower = access.tower_to_release(state, tx, site)
     state.towers.put(site.name, Tower { ..tower, keeper: none })
     http.empty(204)
+  })
+}
+
+data NewTitle is Json { title: Title }
+
+fn set_title(caller: SignedIn<Text>, request: Request, site: Site, new: NewTitle) -> Response {
+  database.write(request, caller, (state, tx) => {
+    _ = access.own_tower(state, tx, site)
+    if state.titles.is_taken(new.title.words, site) {
+      fail error.conflict("Another tower has that title, or began with it.", code: "title_taken")
+    }
+
+    state.titles.chosen[site] = new.title
+    http.json_of(200, tower_reply(state, site))
   })
 }
 
