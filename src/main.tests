@@ -960,6 +960,8 @@ test "a keeper names their tower with no hours left, and the title outlasts a cr
     kill()
     start([])
     expect ann.get("/towers").body == before.replace("St Orrin", "Old Meg")
+    map = anonymous().get("/coast/map.svg").body
+    expect map.contains("Old Meg") and map.contains("The Maiden") and not map.contains("St Orrin")
     expect set_title(ann, "st_orrin", "  Old Meg ").status() == 200
   })
 }
@@ -1054,6 +1056,73 @@ test "when two keepers send the same title at once, only one gets it" with scena
     expect replies[1 - loser].status() == 200 and refusal(replies[loser]) == "409 title_taken"
     expect rivals.map(((keeper, site)) => title_of(keeper, site))
       == if loser == 1 { ["Old Meg", "The Maiden"] } else { ["St Orrin", "Old Meg"] }
+  })
+}
+
+test "later nights' stories and maps have a tower's title, and their fields have its site"
+    with scenarios {
+  with_server(() => {
+    (ann, master) = (adopt_two_towers().0, log_in("master"))
+    expect set_title(ann, "st_orrin", "Old Meg").status() == 200
+    go_to_day(master, 31)
+
+    var ships_that_saw_it = 0
+    for number in 1..=30 {
+      (night, map) = (ann.get("/nights/{number}"), anonymous().get("/nights/{number}/map.svg"))
+      expect fields(night, "lights.size lights.0.site") == `1 "st_orrin"`
+      expect map.body.contains(">Old Meg<")
+      expect not night.contains("St Orrin") and not map.contains("St Orrin")
+      for at in 0..12 {
+        story = night.text_at("ships.{at}.story")
+        if not story.contains("Old Meg") { continue }
+        ships_that_saw_it += 1
+        expect story.ends_with("She saw Old Meg, but nothing on her chart fitted it.")
+
+        logbook = ann.get("/nights/{number}/ships/{at + 1}")
+        expect logbook.text_at("ship.story") == story and map.contains(story)
+        seen = json.decode<model.Logbook>(logbook.body).watches.filter_map(watch => watch.sighting)
+        expect not seen.is_empty() and seen.all(sighting => sighting.light == "st_orrin")
+      }
+    }
+
+    expect ships_that_saw_it > 0
+  })
+}
+
+// Every report, map and logbook of the first nights.
+fn records_through(client: TestClient, last_night: Int) -> List<Text> {
+  var paths = List<Text>()
+  for night in 1..=last_night {
+    paths += ["/nights/{night}", "/nights/{night}/map.svg"]
+    for ship in 1..=12 { paths.push("/nights/{night}/ships/{ship}") }
+  }
+
+  paths.map(path => client.get(path).body)
+}
+
+test "a night keeps the titles that it was reported with, even once another tower has one"
+    with scenarios {
+  with_server(() => {
+    (ann, bo) = adopt_two_towers()
+    master = log_in("master")
+    go_to_day(master, 2)
+    for _ in 0..2 {
+      expect ann.post("/towers/st_orrin/storeys", "").status() == 200
+    }
+
+    go_to_day(master, 4)
+    expect set_title(ann, "st_orrin", "Old Meg").status() == 200
+    go_to_day(master, 8)
+    reported = records_through(ann, 7)
+    for title in ["St Orrin", "Old Meg"] {
+      expect reported.any(record => record.contains("She saw {title},"))
+    }
+
+    expect set_title(ann, "st_orrin", "Wee Tam").status() == 200
+    expect set_title(bo, "the_maiden", "Old Meg").status() == 200
+    kill()
+    start([])
+    expect records_through(ann, 7) == reported
   })
 }
 

@@ -39,7 +39,7 @@ fn svg(image: Html) -> Response { http.bytes(200, "image/svg+xml", copy image.te
 fn draw_today(_: Anyone, request: Request) -> Response {
   svg(database.read(request, state => {
     lights = state.lights()
-    picture.draw("Day {state.day}. Towers lit: {lights.size}.", lights, [])
+    picture.draw("Day {state.day}. Towers lit: {lights.size}.", lights, [], state.titles)
   }))
 }
 
@@ -50,6 +50,6 @@ fn draw_night(_: Anyone, request: Request, night: Int) -> Response {
       + "{shown.count(:arrived)} arrived (blue), "
       + "{shown.count(:waited_offshore)} waited offshore (orange), "
       + "{shown.count(:ran_aground)} ran aground (pink)."
-    picture.draw(caption, shown.lights, shown.voyages)
+    picture.draw(caption, shown.lights, shown.voyages, shown.titles)
   }))
 }

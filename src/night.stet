@@ -5,6 +5,7 @@ import ./chart { Chart }
 import ./harbors { Harbor }
 import ./light { Light }
 import ./sites { Site }
+import ./title { Titles }
 import ./voyage { Outcome, sail, Ship, Voyage }
 import ./weather { Weather }
 
@@ -23,6 +24,7 @@ pub data Night {
   voyages: List<Voyage>,
   perfect_nights_in_a_row: Int,  // up to and including this one
   damaged: List<Site> = [],      // by its gale, after the ships had sailed
+  titles: Titles = Titles {},    // as they were, so that a later title doesn't rewrite its stories
 }
 
 pub fn Night.count(self, outcome: Outcome) -> Int {

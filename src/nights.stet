@@ -49,7 +49,7 @@ type ShipNumber = Int where it >= 1
 
 fn show_logbook(_: SignedIn<Text>, request: Request, night: Int, ship: ShipNumber) -> Logbook {
   database.read(request, state => {
-    voyages = error.found(state.nights.get(night)).voyages
-    report.logbook(ship, error.found(voyages.get(ship - 1)))
+    shown = error.found(state.nights.get(night))
+    report.logbook(ship, error.found(shown.voyages.get(ship - 1)), shown.titles)
   })
 }

@@ -7,12 +7,13 @@ import ./light { Color, Light }
 import ./point { Point }
 import ./report
 import ./sites { Site }
+import ./title { Titles }
 import ./voyage { Outcome, Voyage }
 
 const scale = 20  // pixels in a mile
 const caption_height = 44
 
-pub fn draw(caption: Str, lights: [Light], voyages: [Voyage]) -> Html {
+pub fn draw(caption: Str, lights: [Light], voyages: [Voyage], titles: Titles) -> Html {
   frame = frame_around(voyages)
   (left, top) = (frame.west * scale, frame.north * scale)
   (width, height) = ((frame.east + 1) * scale - left, (frame.south + 1) * scale - top)
@@ -22,9 +23,9 @@ pub fn draw(caption: Str, lights: [Light], voyages: [Voyage]) -> Html {
     {lights.flat_map(light => beams(light, frame))}
     <path d="{squares_of(:land)}" fill="#4c6b3c" stroke="#4c6b3c" stroke-width="3" stroke-linejoin="round"/>
     {reefs()}
-    {voyages.map(voyage => track(voyage))}
+    {voyages.map(voyage => track(voyage, titles))}
     {Harbor.all.map(harbor => harbor_mark(harbor))}
-    {Site.all.map(site => tower_mark(site, lights))}
+    {Site.all.map(site => tower_mark(site, titles.of(site), lights))}
     <text x="{left + 16}" y="{top + height + 28}" font-size="18" fill="#e8e2cf">{caption}</text>
     </svg>
     """
@@ -100,7 +101,7 @@ fn beams(light: Light, frame: Frame) -> List<Html> {
   shapes
 }
 
-fn tower_mark(site: Site, lights: [Light]) -> Html {
+fn tower_mark(site: Site, title: Str, lights: [Light]) -> Html {
   light = lights.first_where(it => it.site == site)
   fill = if light is none { "#777d80" } else { "#ffe27a" }
   flashes: Text = if light is some(lit) {
@@ -114,7 +115,7 @@ fn tower_mark(site: Site, lights: [Light]) -> Html {
   """
     <g text-anchor="{anchor}" stroke="#081c3d" stroke-width="3" paint-order="stroke" stroke-linejoin="round">
     <path d="M{x - 6} {y + 8}l3 -17h6l3 17z" fill="{fill}"/>
-    <text x="{x}" y="{y - 14}" font-size="13" fill="#e8e2cf">{site.first_title}</text>
+    <text x="{x}" y="{y - 14}" font-size="13" fill="#e8e2cf">{title}</text>
     <text x="{x}" y="{y + 22}" font-size="11" font-family="sans-serif" fill="{fill}">{flashes}</text>
     </g>
     """
@@ -136,11 +137,11 @@ table track_color(outcome: Outcome) -> Str {
 
 fn places(voyage: Voyage) -> List<Point> { voyage.log.map(watch => watch.position) + [voyage.end] }
 
-fn track(voyage: Voyage) -> Html {
+fn track(voyage: Voyage, titles: Titles) -> Html {
   points = places(voyage).map(at => "{pixel(at.x)},{pixel(at.y)}").join(" ")
   color = track_color(voyage.outcome)
   """
-    <g><title>{report.story(voyage)}</title>
+    <g><title>{report.story(voyage, titles)}</title>
     <polyline points="{points}" fill="none" stroke="{color}" stroke-width="2" stroke-linejoin="round" opacity="0.75"/>
     <circle cx="{pixel(voyage.end.x)}" cy="{pixel(voyage.end.y)}" r="5" fill="{color}"/>
     </g>

@@ -31,7 +31,7 @@ fn numbers_in(svg: Str, attribute: Str) -> List<List<Int>> {
 
 // Whether each track is wholly inside the picture, and above its caption.
 fn shows_all_of(voyages: [Voyage]) -> Bool {
-  image = draw("Night 1", [], voyages)
+  image = draw("Night 1", [], voyages, Titles {})
   [left, top, width, height] = numbers_in(image.text(), "viewBox")[0] else panic("not a box")
   caption_y = (numbers_in(image.text(), "y").last() else panic("there's no caption"))[0]
   tracks = numbers_in(image.text(), "points")

@@ -8,6 +8,7 @@ import ./night { Night }
 import ./pattern { write_beats }
 import ./point { Compass, Point }
 import ./sites { Site }
+import ./title { Titles }
 import ./voyage { Outcome, Sighting, Vessel, Voyage }
 import ./weather { Weather }
 
@@ -49,7 +50,7 @@ pub fn night_report(number: Int, night: Night) -> NightReport {
   claim every at in 0..night.voyages.size { result.ships[at].tells_of(at + 1, night.voyages[at]) }
 
   var ships = List<ShipReport>()
-  for at, voyage in night.voyages { ships.push(ship_report(at + 1, voyage)) }
+  for at, voyage in night.voyages { ships.push(ship_report(at + 1, voyage, night.titles)) }
   sightings = night.voyages.flat_map(voyage => voyage.sightings())
   NightReport {
     summary: summary(number, night),
@@ -90,7 +91,7 @@ spec fn was_made_at(mistake: Mistake, seen: Sighting) -> Bool {
   seen.light == mistake.saw and seen.was_taken_for_another(mistake.took_it_for)
 }
 
-fn ship_report(number: Int, voyage: Voyage) -> ShipReport {
+fn ship_report(number: Int, voyage: Voyage, titles: Titles) -> ShipReport {
   claim result.tells_of(number, voyage)
 
   ShipReport {
@@ -103,7 +104,7 @@ fn ship_report(number: Int, voyage: Voyage) -> ShipReport {
     outcome: voyage.outcome,
     ended_at: voyage.end,
     mistakes: mistakes(voyage),
-    story: story(voyage),
+    story: story(voyage, titles),
   }
 }
 
@@ -126,7 +127,7 @@ fn mistakes(voyage: Voyage) -> List<Mistake> {
   found
 }
 
-pub fn story(voyage: Voyage) -> Text {
+pub fn story(voyage: Voyage, titles: Titles) -> Text {
   harbor = voyage.ship.bound_for.title
   is_under_way = voyage.log.last()?.heading is not none
   ending: Text = match voyage.outcome {
@@ -137,26 +138,26 @@ pub fn story(voyage: Voyage) -> Text {
   }
 
   opening = "The {voyage.ship.vessel} {voyage.ship.name}"
-  errors = mistakes(voyage)
-    .map(mistake => "{mistake.saw.first_title} for {mistake.took_it_for.first_title}")
+  errors =
+    mistakes(voyage).map(mistake => "{titles.of(mistake.saw)} for {titles.of(mistake.took_it_for)}")
   if not errors.is_empty() {
     return "{opening} mistook {errors.join(", then ")}, and {ending}."
   }
 
   if voyage.outcome is not :waited_offshore or is_under_way { return "{opening} {ending}." }
-  "{opening} {ending}. {reason_to_wait(voyage)}"
+  "{opening} {ending}. {reason_to_wait(voyage, titles)}"
 }
 
-fn reason_to_wait(voyage: Voyage) -> Text {
+fn reason_to_wait(voyage: Voyage, titles: Titles) -> Text {
   last = voyage.sightings().last() else return "She saw no light all night."
   is_in_sight = voyage.log.last()?.sighting is not none
   match last.reading {
     :recognized(site) | :guessed(site) if is_in_sight =>
-      "She had {site.first_title} in sight, but found no safe way on."
+      "She had {titles.of(site)} in sight, but found no safe way on."
     :recognized(site) | :guessed(site) =>
-      "She lost sight of {site.first_title}, and found no light to go on by."
-    :unsure(sites) => "She couldn't tell {sites.map(site => "{site.first_title}").join(" from ")}."
-    :not_on_chart => "She saw {last.light.first_title}, but nothing on her chart fitted it."
+      "She lost sight of {titles.of(site)}, and found no light to go on by."
+    :unsure(sites) => "She couldn't tell {sites.map(site => titles.of(site)).join(" from ")}."
+    :not_on_chart => "She saw {titles.of(last.light)}, but nothing on her chart fitted it."
   }
 }
 
@@ -214,7 +215,7 @@ pub data SightingReport is Json {
   considered: List<Site>,
 }
 
-pub fn logbook(number: Int, voyage: Voyage) -> Logbook {
+pub fn logbook(number: Int, voyage: Voyage, titles: Titles) -> Logbook {
   var watches = List<WatchReport>()
   for at, watch in voyage.log {
     sighting = watch.sighting.map(it => sighting_report(it, watch.position))
@@ -227,7 +228,7 @@ pub fn logbook(number: Int, voyage: Voyage) -> Logbook {
     })
   }
 
-  Logbook { ship: ship_report(number, voyage), watches }
+  Logbook { ship: ship_report(number, voyage, titles), watches }
 }
 
 fn sighting_report(sighting: Sighting, position: Point) -> SightingReport {

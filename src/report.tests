@@ -1,4 +1,5 @@
 import ./navigator { Glimpse, Reading }
+import ./title { Title }
 import ./voyage { Ship, Watch }
 
 const offing = Point { x: 30, y: 22 }
@@ -28,7 +29,7 @@ fn voyage_with(outcome: Outcome, readings: [Reading?]) -> Voyage {
 }
 
 fn story_of(outcome: Outcome, readings: List<Reading?>) -> Text {
-  story(voyage_with(outcome, readings))
+  story(voyage_with(outcome, readings), Titles {})
 }
 
 test "a story says how the ship ended, and what went wrong" {
@@ -47,10 +48,21 @@ test "a story says how the ship ended, and what went wrong" {
     .ends_with("She had St Orrin in sight, but found no safe way on.")
 }
 
+test "every kind of story calls the towers by their titles" {
+  var titles = Titles {}
+  for (site, words) in [(Site.st_orrin, "Old Meg"), (Site.cape_sorrow, "Wee Tam")] {
+    titles.chosen[site] = Title.read(words) else panic("not a title")
+  }
+
+  sailed = voyage_with(each(Outcome.all), [each(kinds_of_watch), each(kinds_of_watch)])
+  expect story(sailed, titles)
+    == story(sailed, Titles {}).replace("St Orrin", "Old Meg").replace("Cape Sorrow", "Wee Tam")
+}
+
 test "a ship that's still sailing by a light at dawn isn't said to have lost it" {
   var late = voyage_with(:waited_offshore, [:recognized(:st_orrin)])
   late.log[0].heading = :n
-  expect story(late) == "The smack Tern was still making for Orrinmouth at dawn."
+  expect story(late, Titles {}) == "The smack Tern was still making for Orrinmouth at dawn."
 }
 
 const kinds_of_watch: List<Reading?> = [
@@ -65,7 +77,7 @@ const kinds_of_watch: List<Reading?> = [
 test "whatever a ship saw and did, her logbook bears out all that her story says" {
   var sailed = voyage_with(each(Outcome.all), [each(kinds_of_watch), each(kinds_of_watch)])
   for edit watch in sailed.log { watch.heading = each(none, some(Compass.n)) }
-  (told, dawn, seen) = (story(sailed), sailed.log[1], sailed.sightings())
+  (told, dawn, seen) = (story(sailed, Titles {}), sailed.log[1], sailed.sightings())
   is_offshore = sailed.outcome is :waited_offshore
 
   expect told.contains("arrived") == (sailed.outcome is :arrived)
@@ -106,7 +118,7 @@ test "a light's report counts each glimpse of it once" {
 }
 
 test "a logbook has what was seen beside what it was taken for" {
-  expect logbook(1, voyage_with(:arrived, [:guessed(:cape_sorrow)])).watches[0].sighting
+  expect logbook(1, voyage_with(:arrived, [:guessed(:cape_sorrow)]), Titles {}).watches[0].sighting
     == SightingReport {
       light: :st_orrin,
       bearing: :n,

@@ -167,6 +167,7 @@ pub fn State.pass_night(edit self, seed: Int) -> Night {
   var tonight =
     simulate_night(seed, @lights(), perfect_nights, days_ago => @chart_on(@day - days_ago))
   tonight.damaged = Site.all.filter(site => gale.strikes(@day, site) and @tower(site).shines())
+  tonight.titles = @titles
   @nights.insert(@day, tonight)
   for name in @towers.all().keys() {
     is_struck = @is_struck(name)
@@ -363,6 +364,14 @@ pub State is saved_state.Stored {
     kept_true_nights =
       tx.keeps_rule("a new night ends today, and has the lights as they stood", true_nights)
     proved require kept_true_nights
+
+    true_titles = nights.all_changes(before.nights, (_, was, now) => match (was, now) {
+      (none, some(night)) => night.titles == before.titles
+      else => true
+    })
+
+    kept_true_titles = tx.keeps_rule("a new night has the titles as they stood", true_titles)
+    proved require kept_true_titles
 
     // Nobody outranks a harbor master, so only a change of their own can remove one.
     is_still_here = tx.members.get(tx.user_id)?.role == tx.role

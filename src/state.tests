@@ -305,6 +305,19 @@ test "a new night ends today, and has the lights as they stood" {
   expect rule == "a new night ends today, and has the lights as they stood"
 }
 
+test "a new night has the titles as they stood" {
+  var before = State {}
+  put_title(edit before, :gull_ness, "Old Meg")
+  expect broken_rule(before, "master", state => { _ = state.pass_night(1) }) is none
+
+  rule = broken_rule(before, "master", state => {
+    tonight = state.pass_night(1)
+    state.nights.put(1, Night { ..tonight, titles: Titles {} })
+  })
+
+  expect rule == "a new night has the titles as they stood"
+}
+
 test "a free tower wears too, even if all of its sectors are dark" {
   sectors = Sectors {
     n: :dark,
