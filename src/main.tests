@@ -997,6 +997,23 @@ test "a title that's too long, blank or broken is refused, and the old one stays
   })
 }
 
+test "a map shows a title as it was written, and no title can break its XML" with scenarios {
+  with_server(() => {
+    (ann, master) = (adopt_two_towers().0, log_in("master"))
+    (title, label) = each(
+      ("Meg & <Tom>", ">Meg &amp; &lt;Tom&gt;</text>"),
+      ("]]>&amp;", ">]]&gt;&amp;amp;</text>"),
+      ("Old   Meg", ` xml:space="preserve">Old   Meg</text>`),
+      ("Meg\u{fffe}\u{ffff}", ">Meg\u{fffd}\u{fffd}</text>"),
+    )
+    expect set_title(ann, "st_orrin", title).text_at("title") == title
+    go_to_day(master, 2)
+    for path in ["/coast/map.svg", "/nights/1/map.svg"] {
+      expect anonymous().get(path).body.contains(label)
+    }
+  })
+}
+
 test "only its keeper names a tower, though bad input is refused first" with scenarios {
   with_server(() => {
     (_, bo) = adopt_two_towers()

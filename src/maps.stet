@@ -1,4 +1,5 @@
-// The routes that show the coast. They name no players, so anyone may see them, as in a browser.
+// The routes that show the coast. They have the towers' titles but not their keepers, so anyone may
+// see them, as in a browser.
 import error
 import json { Json }
 import markup
@@ -34,7 +35,7 @@ fn show_coast(_: Anyone) -> CoastReply {
   }
 }
 
-fn svg(image: Html) -> Response { http.bytes(200, "image/svg+xml", copy image.text().bytes) }
+fn svg(image: Html) -> Response { http.bytes(200, "image/svg+xml", image.xml().into_bytes()) }
 
 fn draw_today(_: Anyone, request: Request) -> Response {
   svg(database.read(request, state => {

@@ -12,6 +12,7 @@ import ./voyage { Outcome, Voyage }
 
 const scale = 20  // pixels in a mile
 const caption_height = 44
+const title_size = 13
 
 pub fn draw(caption: Str, lights: [Light], voyages: [Voyage], titles: Titles) -> Html {
   frame = frame_around(voyages)
@@ -111,13 +112,32 @@ fn tower_mark(site: Site, title: Str, lights: [Light]) -> Html {
   }
 
   (x, y) = (pixel(site.x), pixel(site.y))
-  anchor = if site.x > home.width() - 4 { "end" } else { "middle" }
   """
-    <g text-anchor="{anchor}" stroke="#081c3d" stroke-width="3" paint-order="stroke" stroke-linejoin="round">
+    <g text-anchor="{title_anchor(title, x)}" stroke="#081c3d" stroke-width="3" paint-order="stroke" stroke-linejoin="round">
     <path d="M{x - 6} {y + 8}l3 -17h6l3 17z" fill="{fill}"/>
-    <text x="{x}" y="{y - 14}" font-size="13" fill="#e8e2cf">{title}</text>
+    {title_label(title, x, y - 14)}
     <text x="{x}" y="{y + 22}" font-size="11" font-family="sans-serif" fill="{fill}">{flashes}</text>
     </g>
+    """
+}
+
+// A title is centered on its tower, unless wide letters would then run off the map.
+fn title_anchor(title: Str, x: Int) -> Text {
+  half_width = (title.char_count() * title_size).ceil_div(2)
+  if x < half_width { return "start" }
+  if x + half_width > home.width() * scale { "end" } else { "middle" }
+}
+
+fn title_label(title: Str, x: Int, y: Int) -> Html {
+  // Without `xml:space`, SVG shows a run of spaces as one.
+  if title.contains("  ") {
+    return """
+      <text x="{x}" y="{y}" font-size="{title_size}" fill="#e8e2cf" xml:space="preserve">{title}</text>
+      """
+  }
+
+  """
+    <text x="{x}" y="{y}" font-size="{title_size}" fill="#e8e2cf">{title}</text>
     """
 }
 

@@ -54,3 +54,16 @@ test "wherever ships go, their whole tracks are in the picture" (trips: List<[Mi
     voyage_by(Point { x: trip[0], y: trip[1] }, Point { x: trip[2], y: trip[3] })
   }))
 }
+
+test "every tower's title fits on the map, even if its letters are as wide as they're tall" {
+  (site, letters) = (each(Site.all), each(1..=24))
+  mark = tower_mark(site, "灯".repeat(letters), []).xml()
+  (x, width) = (numbers_in(mark, "x")[0][0], letters * numbers_in(mark, "font-size")[0][0])
+  left = match mark.split('"').get(1) else panic("there's no anchor") {
+    "start" => x
+    "end" => x - width
+    else => x - width / 2
+  }
+
+  expect 0 <= left and left + width <= 1200
+}
