@@ -309,6 +309,9 @@ pub State is saved_state.Stored {
     kept_free_titles =
       tx.keeps_rule("no tower takes a title that another has, or began with", free_titles)
     proved require kept_free_titles
+    if not tx.skips_proof {
+      proved require if before.titles.are_distinct() { titles.are_distinct() }
+    }
 
     only_a_name = all_title_changes(before, after, _ => {
       day == before.day and all_tower_changes(before, after, (was, now) => now == was)

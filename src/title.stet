@@ -40,3 +40,22 @@ pub fn Titles.is_taken(self, words: Str, site: Site) -> Bool {
 }
 
 fn is_same(one: Str, other: Str) -> Bool { one.lower_ascii() == other.lower_ascii() }
+
+// No two towers have the same title, and each could go back to its first.
+pub spec fn Titles.are_distinct(self) -> Bool {
+  every site: Site {
+    every other: Site {
+      if other != site {
+        @of(other).lower_ascii() != @of(site).lower_ascii()
+          and @of(other).lower_ascii() != site.first_title.lower_ascii()
+      }
+    }
+  }
+}
+
+pub proof fn first_titles_are_distinct() { claim Titles {}.are_distinct() }
+
+pub proof fn first_title_is_never_taken(titles: Titles, site: Site) {
+  require titles.are_distinct()
+  claim not titles.is_taken(site.first_title, site)
+}
