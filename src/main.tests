@@ -9,6 +9,7 @@ import server/scenarios {
   start, start_command, wait,
 }
 import ./model
+import ./sites { Site }
 
 fn with_server(scenario: fn()) {
   scenarios.run(
@@ -1140,6 +1141,26 @@ test "a night keeps the titles that it was reported with, even once another towe
     kill()
     start([])
     expect records_through(ann, 7) == reported
+  })
+}
+
+// The program from before titles left these files, and this report. Ann had lit St Orrin, and the
+// harbor master had issued a chart and called a night.
+const untitled_store = embed "before_titles/store/"
+const untitled_night: Str = embed "before_titles/night_1.json"
+
+test "data from before titles opens with each tower under its first title" with scenarios {
+  scenarios.run(main, autostart: false, () => {
+    for (name, contents) in untitled_store { scenarios.write_file("data/{name}", contents) }
+    warden = appoint("warden")  // A scene can't log in by a password that the real server hashed.
+    for site in Site.all { expect title_of(warden, site.name) == site.first_title }
+    expect fields(warden.get("/towers/st_orrin"), "keeper showing") == `"ann" "**--"`
+
+    expect warden.delete("/members/ann").status() == 204
+    expect adopt(warden, "st_orrin").status() == 200
+    expect fields(set_title(warden, "st_orrin", "Old Meg"), "title") == `"Old Meg"`
+    expect fields(warden.get("/charts"), "latest.edition out_of_date") == "1 []"
+    expect untitled_night.contains("St Orrin") and warden.get("/nights/1").body == untitled_night
   })
 }
 
