@@ -1217,19 +1217,28 @@ test "a guest can't change anything, or read who keeps the towers" with scenario
 const ruins: List<model.Tower> = [
   model.Tower {
     site: "widows_point",
+    titles: ["Widow's Point"],
     place: model.Place { x: 21, y: 13 },
     cliff: 2,
     first_gale: 10,
   },
-  model.Tower { site: "st_orrin", place: model.Place { x: 30, y: 16 }, cliff: 1, first_gale: 15 },
+  model.Tower {
+    site: "st_orrin",
+    titles: ["St Orrin"],
+    place: model.Place { x: 30, y: 16 },
+    cliff: 1,
+    first_gale: 15,
+  },
   model.Tower {
     site: "cape_sorrow",
+    titles: ["Cape Sorrow"],
     place: model.Place { x: 37, y: 13 },
     cliff: 2,
     first_gale: 15,
   },
   model.Tower {
     site: "black_tooth",
+    titles: ["Black Tooth"],
     place: model.Place { x: 44, y: 17 },
     cliff: 0,
     first_gale: 20,
@@ -1281,6 +1290,23 @@ fn expect_true_upkeep(
   }
 }
 
+const tried_titles: List<Text> = [
+  "Old Meg", " OLD MEG ", "Síle", "SÍLE", "St Orrin", "cape sorrow", " ", "Old\nMeg",
+]
+
+// Sends a drawn title, and holds its reply and the tower to the model.
+fn expect_true_naming(
+  keepers: [TestClient],
+  edit standing: List<model.Tower>,
+  edit rng: random.Rng,
+) {
+  own = rng.below(4)
+  at = if rng.below(2) == 0 { own } else { rng.below(4) }
+  (keeper, site, title) = (keepers[own], ruins[at].site, tried_titles[rng.below(tried_titles.size)])
+  expect set_title(keeper, site, title).status() == model.name_tower(edit standing, own, at, title)
+  expect title_of(keeper, site) == standing[at].title()
+}
+
 fn tower_at(among: [model.Tower], site: Str) -> model.Tower {
   among.first_where(tower => tower.site == site) else panic("nobody has worked on that tower")
 }
@@ -1320,6 +1346,8 @@ test "three weeks of drawn work, charts and nights agree with a plain model" (se
     var editions: List<List<model.Tower>> = [ruins]
     for today in 1..=21 {
       for _ in 0..12 {
+        if rng.below(3) == 0 { expect_true_naming(keepers, edit standing, edit rng) }
+
         // The first week all goes on building, so that ships have lights to see.
         if today > 7 { expect_true_upkeep(keepers, edit standing, today, edit rng) }
 

@@ -8,6 +8,7 @@ pub data Place is Json { x: Int, y: Int }
 // The tower shows `seaward` to the southwest, south and southeast, and white elsewhere.
 pub data Tower {
   site: Text,
+  titles: List<Text>,  // each one that it has had, oldest first
   place: Place,
   cliff: Int,
   first_gale: Int,
@@ -80,6 +81,23 @@ pub fn keep_up(edit towers: List<Tower>, own: Int, at: Int, job: Upkeep, today: 
   if next[own].hours_left < 0 { return "409 not_enough_hours" }
   towers = next
   "200"
+}
+
+pub fn Tower.title(self) -> Text { @titles[@titles.size - 1] }
+
+// The keeper of `towers[own]` names `towers[at]`. Returns the reply's status.
+pub fn name_tower(edit towers: List<Tower>, own: Int, at: Int, sent: Str) -> Int {
+  title = sent.trim()
+  if title == "" or title.char_count() > 24 or sent.has('\n') { return 400 }
+  if own != at { return 403 }
+  for other, tower in towers {
+    for held in [tower.titles[0], tower.title()] {
+      if other != at and held.upper_ascii() == title.upper_ascii() { return 409 }
+    }
+  }
+
+  towers[at].titles.push(title)
+  200
 }
 
 fn Tower.has_gale(self, night: Int) -> Bool {
