@@ -45,7 +45,8 @@ the password leaks, start the server with a new `HARBOR_MASTER` name, which no m
 password. Then log in to the old account, and delete it with `DELETE /me`.
 
 **Upgrade** by starting the new build on the same data. A coast from before soot and gales opens with
-clean, sound towers. Take a backup first, since the old build won't open what the new one has written.
+clean, sound towers, and one from before titles has each tower under its first title. Take a backup
+first, since the old build won't open what the new one has written.
 
 ## How to play
 
@@ -100,6 +101,18 @@ lists the towers that its gale `damaged`. Both lists run west to east. A tower h
 and `colored_range` allow for soot. While it's dark, `showing` and both ranges are null. `pattern` and
 `same_pattern_as` go by the chosen patterns. Nights and maps have the lights as they really shine.
 
+### Name your tower
+
+Its keeper may give a tower a new `title` at any time, and it takes no hours. The tower goes by it from
+then on, in the ships' stories and on the maps, and keeps it when it's freed. Its `site` never changes.
+
+- **Titles are public,** since anyone can see the maps. Each night keeps the titles that the towers had
+  when it fell, so a new title doesn't take an old one off a past night's map.
+- Spaces at either end are dropped. What's left has 1 to 24 Unicode code points, and no control
+  characters. Anything else gets 400, ahead of the 403 `not_your_tower` that any other member gets.
+- A title that another tower has now, or began with, gets 409 `title_taken`. For this, the capitals A
+  to Z match their small letters. So you can always go back to your tower's first title, by sending it.
+
 ## Routes
 
 | Route | Who | What |
@@ -111,6 +124,7 @@ and `colored_range` allow for soot. While it's dark, `showing` and both ranges a
 | `GET /towers`, `/towers/:site` | members | Keepers, work done, wear and what the next job costs |
 | `POST /towers/:site/keeper` | members | Adopt a free tower |
 | `DELETE /towers/:site/keeper` | its keeper, harbor master | Free it |
+| `PUT /towers/:site/title` | its keeper | `{"title":"Old Meg"}`. It answers with the tower |
 | `POST /towers/:site/storeys`, `/lamps` | its keeper | Add one |
 | `PUT /towers/:site/pattern` | its keeper | `{"pattern":"**-*--"}` |
 | `PUT /towers/:site/sectors` | its keeper | `{"sw":"red","se":"green"}`. The rest are white |
@@ -187,14 +201,17 @@ panic, and those about stored data trust the library's store and sign-in.
   or shutters it, and nobody but its keeper or the harbor master frees it.
 - All work, on any tower, comes once out of the day's six hours of a tower that the worker keeps. No
   storey or lamp is taken down, and a pattern is never taken away.
+- Nobody but its keeper changes a tower's title, and never to one that another tower has or began with.
+  So no two towers ever have the same title, and a tower's first title is never taken from it.
+- A change of title leaves the day, and every tower's keeper, works, wear and hours, as they were.
 - Soot and damage only come with a night. Shutters only close for that night's gale, and only open at
   dawn.
-- A new day only comes after a night. A new night ends the day, and has the lights as they stood.
-  That a keeper can't call a night, and so get more hours, is only tested.
+- A new day only comes after a night. A new night ends the day, and has the lights and titles as they
+  stood. That a keeper can't call a night, and so get more hours, is only tested.
 - Only the harbor master issues a chart. It's the next edition, is dated today, and has the lights as
   they would be if clean and open, with `*-` for a damaged one.
 - An issued chart and a stored night never change. A night's stories and picture aren't stored, and
-  are made from its logbooks when they're read.
+  are made from its logbooks and its own titles when they're read.
 
 ## What's only tested
 
@@ -208,8 +225,10 @@ Besides what's named above:
   removal, and that its tokens and password then stop working.
 - That the invitation's phrase is in no reply, log or stored file.
 - When night falls, who may call one, who may read what, and the count of perfect nights.
+- Which titles are well formed, that the route saves the one that was sent, and its refusals.
+- That stories and maps show the right titles, and that a title changes no ship's course.
 - The pictures, requests that race, and recovery from crashes and disk faults.
-- That data from before soot and gales still opens, on a sample in src/before_upkeep.
-- That the routes put all of this together. A test plays three weeks of drawn work, upkeep, charts and
-  nights over HTTP, and holds the hours, the wear, the charts carried and every sighting to a plain
-  model in src/model.tests.
+- That older data still opens, on the samples in src/before_upkeep and src/before_titles.
+- That the routes put all of this together. A test plays three weeks of drawn work, upkeep, titles,
+  charts and nights over HTTP, and holds the hours, the wear, the titles, the charts carried and every
+  sighting to a plain model in src/model.tests.
