@@ -226,7 +226,8 @@ Besides what's named above:
 - That the invitation's phrase is in no reply, log or stored file.
 - When night falls, who may call one, who may read what, and the count of perfect nights.
 - Which titles are well formed, that the route saves the one that was sent, and its refusals.
-- That stories and maps show the right titles, and that a title changes no ship's course.
+- Looking up a tower's title for its reply, the stories and the maps.
+- That a title changes no ship's course. The code that sails the ships isn't given the titles.
 - The pictures, requests that race, and recovery from crashes and disk faults.
 - That older data still opens, on the samples in src/before_upkeep and src/before_titles.
 - That the routes put all of this together. A test plays three weeks of drawn work, upkeep, titles,
