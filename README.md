@@ -143,32 +143,34 @@ Send an `idempotency-key` header with a write to make it safe to retry.
 
 ## What's proved
 
-Each line says where its proof stops. The proofs cover calls that return, so they don't rule out a
-panic, and those about stored data trust the library's store and sign-in.
+Each rule says where its proof stops, and three gaps are shared. No proof rules out a panic. Those about
+stored data trust the library's store and sign-in. Those about ships and lights rely on two lookups
+that are only tested: where the land and reefs are, and which color a tower shows toward a compass point.
 
 **Ships**
-- A ship steers only by what it saw and the chart it sailed with. In every watch, its reading,
-  reckoning and heading are those of a navigator ashore, who has the same chart, harbor, temper and
-  reckoning at dusk, and is told only the glimpses so far. Nothing moves it but those headings and the
-  tide. That the headings lead to harbor is only tested.
+- A ship steers only by what it saw and the chart it sailed with. In each of the night's watches, it
+  decides just as a navigator ashore would, who began with the same chart, harbor, temper and belief
+  about its position, and is told only what the lookout has glimpsed. Nothing moves it but its own
+  steering and the tide. That its steering leads to harbor is only tested.
 - A ship carries the last chart that was issued by the day it left port, and the old survey only if
   there was none. How many days ago each kind of vessel left is only tested.
-- A navigator considers just the charted lights that would show the glimpse's color and beats, for a
-  glimpse of any length, to a ship on open water within ten moves of the reckoning. So none believes
-  that a light was seen through a headland or beyond its charted range. One such light is recognized.
-  Of several, a careful navigator takes none, and a bold one takes one that agrees best with the
-  reckoning.
+- A navigator matches a glimpse to just the charted lights that fit it. A light fits if it would show
+  that color and those beats to a ship on open water, and would put the ship within ten miles of where
+  it's believed to be, both north to south and east to west. So no navigator believes that a light was
+  seen through a headland or beyond its charted range.
+- If one light fits, it's recognized. If several do, a careful navigator takes none, and a bold one
+  takes one that agrees best with where the ship is believed to be.
 - No ship runs aground unless it mistook one light for another. A ship that arrived ended beside its
-  harbor, one that grounded ended on land or a reef, and one that waited kept all 36 watches.
+  harbor, one that grounded ended on land or a reef, and one that waited stayed out until dawn.
 
 **Lights**
 - Beats that differ only in their starting point make the same pattern. That the pattern still
-  flashes as it was written is only tested, though on every possible pattern.
+  flashes as it was written is only tested, though on every possible pattern. Telling keepers that
+  they share a pattern is only tested too.
 - Every sighting is of one of that night's lights, with no land on the straight line to it but the
   square that the tower stands on. It's never from a dark sector, has its sector's color, and is within
   that color's range in that night's fog. Its beats are a true piece of the pattern, as many as that
-  fog allows. Each fog's numbers, reading the map, looking up a sector by its compass point, and that
-  lookouts do catch glimpses are only tested.
+  fog allows. Each fog's numbers, and that lookouts do catch glimpses, are only tested.
 - A night is stored with just the lights that the towers gave that evening: none from a shuttered
   tower, `*-` from a damaged one, and the ranges in the table above, allowing for soot. Its twelve ships
   sailed past those lights and no others, by all the rules above.
@@ -190,19 +192,23 @@ panic, and those about stored data trust the library's store and sign-in.
   `next_gale`, and sending any of this as JSON are only tested.
 
 **Members**
-- `POST /join` is the only route that uses the library's sign-up by password, and it signs nobody up
-  before the invitation has admitted them. One that's set admits its exact phrase, and nothing else.
-  Reading the setting and the request's field, and passing them to that check, is only tested.
+- `POST /join` is the only route that signs people up with a password, and they first have to pass the
+  invitation's check. While an invitation is set, that passes its exact phrase and nothing else. That
+  the check is given the right phrases, from `INVITATION` and from the request, is only tested.
 - Freeing a removed member's tower leaves every tower's work and hours as they were, and every other
-  keeper in place. That it's done by the time of the harbor master's reply is only tested.
+  keeper in place. That the tower does get freed when its keeper leaves, or by the time of the harbor
+  master's reply when they're removed, is only tested.
 
 **Every route and background job.** These are also checked on every change, as the server runs.
 - Nobody but its keeper changes a tower's storeys, lamps, sectors or chosen pattern, spends its hours
   or shutters it, and nobody but its keeper or the harbor master frees it.
-- All work, on any tower, comes once out of the day's six hours of a tower that the worker keeps. No
-  storey or lamp is taken down, and a pattern is never taken away.
+- All work, on any tower, comes once out of the day's six hours of a tower that the worker keeps. That
+  limits each tower, and not each person: someone who deletes their account and joins again can adopt
+  another free tower, and spend its hours too.
+- No storey or lamp is taken down, and a pattern is never taken away.
 - Nobody but its keeper changes a tower's title, and never to one that another tower has or began with.
   So no two towers ever have the same title, and a tower's first title is never taken from it.
+  Two titles can still look the same, as when one has an invisible character.
 - A change of title leaves the day, and every tower's keeper, works, wear and hours, as they were.
 - Soot and damage only come with a night. Shutters only close for that night's gale, and only open at
   dawn.
