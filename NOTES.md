@@ -1,8 +1,7 @@
 # Notes
 
 ## Open questions about the spec
-- **Should a night that's already been reported take a tower's new title?** The ticket says that a tower goes by it "from then on", and rule 6 says that a reported night never changes. So each night's stories and map keep the titles that the towers had when it fell.
-- **Should the harbor master be able to strike out an offensive title?** Today they can free the tower, adopt it and give it another. But if a night fell meanwhile, that title stays on its map, which anyone can see, even once its author's account is removed.
+None.
 
 ## Rules that must always hold
 1. A ship steers only by what it saw and the chart it sailed with.
@@ -19,6 +18,9 @@
 12. Ships see only what really shone: never a shuttered light, one beyond its sooted range, or anything but `*-` from a damaged tower.
 13. Nobody but its keeper changes a tower's title, and no two towers ever have the same one.
 14. A title changes no light, no hours and no ship's course.
+15. Every map shows each light's whole pattern.
+16. A story that says that a ship couldn't tell lights apart names the one that she really saw last.
+17. Only a harbor master can list the members.
 
 ## Other rules
 - A coast has twelve towers, one to a supporter. A thirteenth can watch, but has to wait for a tower to be given up.
@@ -28,6 +30,7 @@
 - Fog and tide may spoil a night even on a finished coast.
 - The harbor master may keep a tower too, and may work on each free tower in turn, or help anywhere with its hours.
 - A keeper's login name is shown to other members.
+- A token stops working 30 days after its login, even if it's used daily.
 - The harbor master's account is made once for each name in `HARBOR_MASTER`. A new `HARBOR_MASTER_PASSWORD` doesn't change its password, and if the account is deleted, it takes a new name to make another.
 - The last harbor master's `DELETE /me` is refused before any password is asked for or checked.
 - While `INVITATION` is set, a join without exactly that text gets 403 `not_invited`, even if its body is malformed. One over the size limit gets 413. Spaces and capitals count. The phrase's least length is eight characters, and not bytes. The harbor master's account is made without it.
@@ -39,6 +42,8 @@
 - Shutters can't be opened before dawn. An unlit tower may be shuttered too, for the same two hours. Anyone but its keeper gets 403 `not_your_tower`, even a member with no tower, and `no_gale` comes ahead of `not_enough_hours`.
 - For cleaning and repairs, bad input is refused first, then `not_a_keeper`, and then `nothing_to_do`.
 - Only plain spaces (U+0020) are dropped from a title's ends. A tab or a line break there is refused, like any other control character (U+0000 to U+001F, and U+007F to U+009F). A guest's 401 and an unknown site's 404 come ahead of a bad title's 400.
+- Nobody can strike a title out of a past night, even once its author has been removed.
+- A member may rename free towers in turn, or leave, join again and spend another tower's hours. The remedy is a new invitation and removal.
 - Titles that only look alike are different, such as `Síle` and `SÍLE`, or two that are spaced differently. A tower may take a harbor's or a ship's name.
 - A map shows U+FFFE or U+FFFF in a title as U+FFFD, since XML can't hold them.
 - A pattern is shown in its shortest form, from the beat that puts the most light first, so `-*--**` comes back as `**-*--`.
@@ -48,4 +53,5 @@
 - A ship counts a glimpse against a charted light only within that light's charted range and color, and where no land would hide it. So a longer range does little until it's charted.
 - A lookout catches at most one glimpse in a watch, of any one light in sight. A night has 36 watches.
 - A ship that hasn't arrived or grounded by dawn counts as having waited offshore. If she was under way in the last watch, her story says that she was still making for harbor, and blames no light. Each night has a new fleet.
+- For `GET /nights`, a `from` that isn't a `next` gives the newest page.
 - Nights fall whether or not anyone plays. If the server was down over several midnights, just one night falls.
