@@ -8,6 +8,7 @@ import server/scenarios {
   Reply, TestClient, anonymous, as_user, checkpoint, count_files_containing, day, kill, run_command,
   start, start_command, wait,
 }
+import ./map_reader { Drawing, read_map }
 import ./model
 import ./sites { Site }
 
@@ -1161,6 +1162,23 @@ test "data from before titles opens with each tower under its first title" with 
     expect fields(set_title(warden, "st_orrin", "Old Meg"), "title") == `"Old Meg"`
     expect fields(warden.get("/charts"), "latest.edition out_of_date") == "1 []"
     expect untitled_night.contains("St Orrin") and warden.get("/nights/1").body == untitled_night
+  })
+}
+
+fn map_at(path: Str) -> Drawing { read_map(anonymous().get(path).body) }
+
+test "a short title leaves all of Far Ness's beats on the maps" with scenarios {
+  with_server(() => {
+    ann = light_up("ann", "far_ness", "***---*---*-")
+    expect set_title(ann, "far_ness", "Meg").status() == 200
+    expect map_at("/coast/map.svg").whole(:pattern) == ["***---*---*-"]
+
+    expect set_pattern(ann, "far_ness", "**---*--").status() == 200
+    expect set_title(ann, "far_ness", "Hope").status() == 200
+    go_to_day(log_in("master"), 2)
+    for path in ["/coast/map.svg", "/nights/1/map.svg"] {
+      expect map_at(path).whole(:pattern) == ["**---*--"]
+    }
   })
 }
 

@@ -1,0 +1,103 @@
+// Reads back what a map's SVG shows, and where. It imports none of the code that draws the map, and
+// its sizes were measured in the DejaVu fonts.
+
+// A rectangle, in pixels.
+pub data Area { left: F64, top: F64, right: F64, bottom: F64 }
+
+pub fn Area.holds(self, other: Area) -> Bool {
+  @left <= other.left and other.right <= @right and @top <= other.top and other.bottom <= @bottom
+}
+
+pub type Kind = title | pattern
+
+// A pattern's `text` is in `*` and `-`.
+pub data Mark { kind: Kind, text: Text, area: Area }
+
+// The marks are in the order that they're painted.
+pub data Drawing { edges: Area, marks: List<Mark> }
+
+// The texts of this kind that can be read in full.
+pub fn Drawing.whole(self, kind: Kind) -> List<Text> {
+  @marks.filter(mark => mark.kind == kind and @edges.holds(mark.area)).map(mark => mark.text)
+}
+
+// An element's own attributes, and those of the elements around it.
+data Attributes { values: Map<Text, Text> = Map() }
+
+fn Attributes.numbers(self, name: Str) -> List<F64> {
+  (@values.get(name) else panic("there's no {name}")).words().map(word => number(word))
+}
+
+fn number(text: Str) -> F64 { text.to_float() else panic("not a number") }
+
+pub fn read_map(svg: Str) -> Drawing {
+  var open: List<Attributes> = [Attributes {}], marks = List<Mark>(), edges: Area? = none
+  for piece in svg.split('<').list()[1..] {
+    (tag, content) = piece.cut('>')
+    if tag.starts_with("/") {
+      _ = open.pop()
+      continue
+    }
+
+    var element = copy open[open.size - 1]
+    for pair in tag.split('"').list().chunks(2) {
+      [name, value] = pair else continue
+      element.values[(name.words().last() else panic("no name")).trim_suffix("=")] = value
+    }
+
+    if tag.starts_with("svg ") {
+      [left, top, width, height] = element.numbers("viewBox") else panic("not a box")
+      edges = Area { left, top, right: left + width, bottom: top + height }
+    }
+
+    is_blank = tag.starts_with("text ") and content == ""
+    if kind_of(tag) is some(kind) and not is_blank {
+      marks.push(read_mark(kind, element, content else ""))
+    }
+
+    if not tag.ends_with("/") { open.push(element) }
+  }
+
+  Drawing { edges: edges else panic("not an SVG"), marks }
+}
+
+fn kind_of(tag: Str) -> Kind? {
+  if tag.contains(`font-family="sans-serif"`) { return :pattern }
+  if tag.contains(`font-size="13" fill="#e8e2cf"`) { return :title }
+  none
+}
+
+// Widths, as parts of the font's size.
+const width_of_w = 1.028
+const width_of_beat = 0.873
+
+fn read_mark(kind: Kind, element: Attributes, content: Str) -> Mark {
+  text = content.replace("●", "*").replace("○", "-").replace("&#39;", "'")
+  ink = match kind {
+    :title => text_area(element, F64(text.char_count()) * width_of_w)
+    :pattern => text_area(element, F64(text.char_count()) * width_of_beat)
+  }
+
+  // Half of an outline lies outside its shape.
+  rim = number(element.values.get("stroke-width") else "0") / 2.0
+  area = Area {
+    left: ink.left - rim,
+    top: ink.top - rim,
+    right: ink.right + rim,
+    bottom: ink.bottom + rim,
+  }
+
+  Mark { kind, text, area }
+}
+
+fn text_area(element: Attributes, ems: F64) -> Area {
+  (x, y) = (element.numbers("x")[0], element.numbers("y")[0])
+  size = element.numbers("font-size")[0]
+  left = match element.values.get("text-anchor") else "start" {
+    "middle" => x - ems * size / 2.0
+    "end" => x - ems * size
+    else => x
+  }
+
+  Area { left, top: y - 0.93 * size, right: left + ems * size, bottom: y + 0.24 * size }
+}
