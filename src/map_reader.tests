@@ -8,7 +8,11 @@ pub fn Area.holds(self, other: Area) -> Bool {
   @left <= other.left and other.right <= @right and @top <= other.top and other.bottom <= @bottom
 }
 
-pub type Kind = title | pattern
+pub fn Area.overlaps(self, other: Area) -> Bool {
+  @left < other.right and other.left < @right and @top < other.bottom and other.top < @bottom
+}
+
+pub type Kind = tower | title | pattern
 
 // A pattern's `text` is in `*` and `-`.
 pub data Mark { kind: Kind, text: Text, area: Area }
@@ -16,9 +20,22 @@ pub data Mark { kind: Kind, text: Text, area: Area }
 // The marks are in the order that they're painted.
 pub data Drawing { edges: Area, marks: List<Mark> }
 
-// The texts of this kind that can be read in full.
+// The texts of this kind that are inside the picture, with no other mark painted over them.
 pub fn Drawing.whole(self, kind: Kind) -> List<Text> {
-  @marks.filter(mark => mark.kind == kind and @edges.holds(mark.area)).map(mark => mark.text)
+  var texts = List<Text>()
+  for at, mark in @marks {
+    is_covered = @marks[at + 1..].any(later => later.area.overlaps(mark.area))
+    if mark.kind == kind and @edges.holds(mark.area) and not is_covered { texts.push(mark.text) }
+  }
+
+  texts
+}
+
+// The marks of this kind that have another either over or under them.
+pub fn Drawing.crowded(self, kind: Kind) -> List<Mark> {
+  @marks.filter(mark => {
+    mark.kind == kind and @marks.any(other => other != mark and other.area.overlaps(mark.area))
+  })
 }
 
 // An element's own attributes, and those of the elements around it.
@@ -62,19 +79,23 @@ pub fn read_map(svg: Str) -> Drawing {
 }
 
 fn kind_of(tag: Str) -> Kind? {
+  if tag.contains("l3 -17h6l3 17z") { return :tower }
   if tag.contains(`font-family="sans-serif"`) { return :pattern }
   if tag.contains(`font-size="13" fill="#e8e2cf"`) { return :title }
   none
 }
 
-// Widths, as parts of the font's size.
-const width_of_w = 1.028
+// Widths are in parts of the font's size.
 const width_of_beat = 0.873
+
+// Every letter counts as a W, apart from one that's much wider.
+fn width_of(letter: Char) -> F64 { if letter == '‱' { 1.735 } else { 1.028 } }
 
 fn read_mark(kind: Kind, element: Attributes, content: Str) -> Mark {
   text = content.replace("●", "*").replace("○", "-").replace("&#39;", "'")
   ink = match kind {
-    :title => text_area(element, F64(text.char_count()) * width_of_w)
+    :tower => tower_area(element)
+    :title => text_area(element, text.char_list().sum(letter => width_of(letter)))
     :pattern => text_area(element, F64(text.char_count()) * width_of_beat)
   }
 
@@ -88,6 +109,13 @@ fn read_mark(kind: Kind, element: Attributes, content: Str) -> Mark {
   }
 
   Mark { kind, text, area }
+}
+
+// A tower's path begins at its lower left corner.
+fn tower_area(element: Attributes) -> Area {
+  path = element.values.get("d") else panic("there's no path")
+  [left, bottom] = path[1..].cut('l').0.words().map(word => number(word)) else panic("not a corner")
+  Area { left, top: bottom - 17.0, right: left + 12.0, bottom }
 }
 
 fn text_area(element: Attributes, ems: F64) -> Area {

@@ -1,3 +1,7 @@
+import ./light { Sectors }
+import ./map_reader { Drawing, read_map }
+import ./pattern { Pattern }
+import ./title { Title }
 import ./voyage { Ship, Watch }
 
 // A ship that was at `midway` during the night, and at `end` by dawn.
@@ -66,4 +70,56 @@ test "every tower's title fits on the map, even if its letters are as wide as th
   }
 
   expect 0 <= left and left + width <= 1200
+}
+
+type LetterCount = Int where 1 <= it <= 24
+type BeatCount = Int where 2 <= it <= 12
+
+// How long one tower's title and pattern are.
+data Lengths { letters: LetterCount, beats: BeatCount }
+
+fn Lengths.pattern(self) -> Text { "*{"-".repeat(@beats - 1)}" }
+
+// A map with every tower lit, and titled with a run of this letter.
+fn map_with(towers: [Lengths], letter: Str, voyages: [Voyage] = []) -> Drawing {
+  var titles = Titles {}, lights = List<Light>()
+  for at, site in Site.all {
+    titles.chosen[site] = Title.read(letter.repeat(towers[at].letters)) else panic("not a title")
+    flashes = Pattern.read(towers[at].pattern()) else panic("not a pattern")
+    lights.push(Light { site, pattern: flashes, range: 3, colored_range: 3, sectors: Sectors {} })
+  }
+
+  read_map(draw("Night 1", lights, voyages, titles).xml())
+}
+
+test "every light's whole pattern is in the clear, for each length of title and pattern" {
+  towers = List.filled(12, Lengths { letters: each(1..=24), beats: each(2..=12) })
+  drawing = map_with(towers, "W")
+  expect drawing.whole(:pattern) == towers.map(tower => tower.pattern())
+  expect drawing.crowded(:pattern) == []
+}
+
+test "a title that's wide enough to reach a neighbor's pattern doesn't cover it" {
+  towers = List.filled(12, Lengths { letters: 24, beats: 12 })
+  drawing = map_with(towers, "‱")
+  expect drawing.crowded(:pattern) != []
+  expect drawing.whole(:pattern) == towers.map(tower => tower.pattern())
+}
+
+test "any map shows each light's whole pattern, just under its own tower" (
+  towers: [Lengths; 12],
+  is_wide: Bool,
+  x: Mile,
+  y: Mile,
+) {
+  stray = voyage_by(Point { x, y }, Point { x, y })
+  drawing = map_with(towers, if is_wide { "‱" } else { "W" }, [stray])
+  expect drawing.whole(:pattern) == towers.map(tower => tower.pattern())
+
+  patterns = drawing.marks.filter(mark => mark.kind is :pattern)
+  for at, tower in drawing.marks.filter(mark => mark.kind is :tower) {
+    beats = patterns[at].area
+    expect beats.left <= tower.area.left and tower.area.right <= beats.right
+    expect 0.0 <= beats.top - tower.area.bottom <= 5.0
+  }
 }
