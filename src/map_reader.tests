@@ -89,7 +89,9 @@ fn kind_of(tag: Str) -> Kind? {
 const width_of_beat = 0.873
 
 // Every letter counts as a W, apart from one that's much wider.
-fn width_of(letter: Char) -> F64 { if letter == '‱' { 1.735 } else { 1.028 } }
+fn width_of(letter: Char) -> F64 {
+  if letter == '‱' { 1.735 } else { 1.028 }
+}
 
 fn read_mark(kind: Kind, element: Attributes, content: Str) -> Mark {
   text = content.replace("●", "*").replace("○", "-").replace("&#39;", "'")

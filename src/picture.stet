@@ -13,7 +13,9 @@ import ./voyage { Outcome, Voyage }
 const scale = 20  // pixels in a mile
 const caption_height = 44
 const title_size = 13
+const lit_color = "#ffe27a"
 
+// The patterns are painted after all of the titles, so that no title can cover one.
 pub fn draw(caption: Str, lights: [Light], voyages: [Voyage], titles: Titles) -> Html {
   frame = frame_around(voyages)
   (left, top) = (frame.west * scale, frame.north * scale)
@@ -27,6 +29,7 @@ pub fn draw(caption: Str, lights: [Light], voyages: [Voyage], titles: Titles) ->
     {voyages.map(voyage => track(voyage, titles))}
     {Harbor.all.map(harbor => harbor_mark(harbor))}
     {Site.all.map(site => tower_mark(site, titles.of(site), lights))}
+    {lights.map(light => pattern_label(light))}
     <text x="{left + 16}" y="{top + height + 28}" font-size="18" fill="#e8e2cf">{caption}</text>
     </svg>
     """
@@ -103,20 +106,12 @@ fn beams(light: Light, frame: Frame) -> List<Html> {
 }
 
 fn tower_mark(site: Site, title: Str, lights: [Light]) -> Html {
-  light = lights.first_where(it => it.site == site)
-  fill = if light is none { "#777d80" } else { "#ffe27a" }
-  flashes: Text = if light is some(lit) {
-    "{lit.pattern}".replace("*", "●").replace("-", "○")
-  } else {
-    ""
-  }
-
+  fill = if lights.any(light => light.site == site) { lit_color } else { "#777d80" }
   (x, y) = (pixel(site.x), pixel(site.y))
   """
     <g text-anchor="{title_anchor(title, x)}" stroke="#081c3d" stroke-width="3" paint-order="stroke" stroke-linejoin="round">
     <path d="M{x - 6} {y + 8}l3 -17h6l3 17z" fill="{fill}"/>
     {title_label(title, x, y - 14)}
-    <text x="{x}" y="{y + 22}" font-size="11" font-family="sans-serif" fill="{fill}">{flashes}</text>
     </g>
     """
 }
@@ -139,6 +134,24 @@ fn title_label(title: Str, x: Int, y: Int) -> Html {
   """
     <text x="{x}" y="{y}" font-size="{title_size}" fill="#e8e2cf">{title}</text>
     """
+}
+
+fn pattern_label(light: Light) -> Html {
+  flashes = "{light.pattern}".replace("*", "●").replace("-", "○")
+  (anchor, shift) = pattern_anchor(light.site)
+  (x, y) = (pixel(light.site.x) + shift, pixel(light.site.y) + 22)
+  """
+    <g text-anchor="{anchor}" stroke="#081c3d" stroke-width="3" paint-order="stroke" stroke-linejoin="round">
+    <text x="{x}" y="{y}" font-size="11" font-family="sans-serif" fill="{lit_color}">{flashes}</text>
+    </g>
+    """
+}
+
+// Which part of a pattern is fixed, and how many pixels east of its tower. It's centered wherever
+// twelve beats have room.
+table pattern_anchor(site: Site) -> (Str, Int) {
+  :far_ness => ("end", 10)  // The map's edge is to its east.
+  else      => ("middle", 0)
 }
 
 fn harbor_mark(harbor: Harbor) -> Html {
