@@ -1182,6 +1182,32 @@ test "a short title leaves all of Far Ness's beats on the maps" with scenarios {
   })
 }
 
+fn expect_clear_harbors(drawing: Drawing) {
+  expect drawing.whole(:harbor_name) == ["Saltby", "Orrinmouth", "Sorrow Cove", "Tarn"]
+  expect drawing.whole(:harbor_mark).size == 4
+}
+
+test "a fresh coast's harbors are clear" with scenarios {
+  with_server(() => expect_clear_harbors(map_at("/coast/map.svg")))
+}
+
+test "long patterns at The Needle and Tarn Quay leave their harbors clear" with scenarios {
+  with_server(() => {
+    _ = light_up("ann", "the_needle", "***---*---*-")
+    bo = light_up("bo", "tarn_quay", "***---*---*-")
+    expect set_title(bo, "tarn_quay", "Síle's Light on the Rock").status() == 200
+    go_to_day(log_in("master"), 2)
+    for path in ["/coast/map.svg", "/nights/1/map.svg"] {
+      drawing = map_at(path)
+      expect_clear_harbors(drawing)
+      expect drawing.whole(:pattern) == ["***---*---*-", "***---*---*-"]
+      for title in ["The Needle", "Síle's Light on the Rock"] {
+        expect drawing.whole(:title).has(title)
+      }
+    }
+  })
+}
+
 // A keeper with a lit tower, on a coast that has a chart and a night behind it.
 fn set_up_keeper(name: Str) -> Customer {
   site = if name == access_test.names[0] { "st_orrin" } else { "cape_sorrow" }

@@ -12,7 +12,7 @@ pub fn Area.overlaps(self, other: Area) -> Bool {
   @left < other.right and other.left < @right and @top < other.bottom and other.top < @bottom
 }
 
-pub type Kind = tower | title | pattern
+pub type Kind = tower | title | pattern | harbor_name | harbor_mark
 
 // A pattern's `text` is in `*` and `-`.
 pub data Mark { kind: Kind, text: Text, area: Area }
@@ -82,11 +82,14 @@ fn kind_of(tag: Str) -> Kind? {
   if tag.contains("l3 -17h6l3 17z") { return :tower }
   if tag.contains(`font-family="sans-serif"`) { return :pattern }
   if tag.contains(`font-size="13" fill="#e8e2cf"`) { return :title }
+  if tag.contains(`font-style="italic"`) { return :harbor_name }
+  if tag.contains(`stroke="#9fd3ff"`) { return :harbor_mark }
   none
 }
 
 // Widths are in parts of the font's size.
 const width_of_beat = 0.873
+const width_in_harbor_name = 0.6  // a little over the average letter in any of the four
 
 // Every letter counts as a W, apart from one that's much wider.
 fn width_of(letter: Char) -> F64 {
@@ -99,6 +102,8 @@ fn read_mark(kind: Kind, element: Attributes, content: Str) -> Mark {
     :tower => tower_area(element)
     :title => text_area(element, text.char_list().sum(letter => width_of(letter)))
     :pattern => text_area(element, F64(text.char_count()) * width_of_beat)
+    :harbor_name => text_area(element, F64(text.char_count()) * width_in_harbor_name)
+    :harbor_mark => circle_area(element)
   }
 
   // Half of an outline lies outside its shape.
@@ -118,6 +123,11 @@ fn tower_area(element: Attributes) -> Area {
   path = element.values.get("d") else panic("there's no path")
   [left, bottom] = path[1..].cut('l').0.words().map(word => number(word)) else panic("not a corner")
   Area { left, top: bottom - 17.0, right: left + 12.0, bottom }
+}
+
+fn circle_area(element: Attributes) -> Area {
+  (x, y, radius) = (element.numbers("cx")[0], element.numbers("cy")[0], element.numbers("r")[0])
+  Area { left: x - radius, top: y - radius, right: x + radius, bottom: y + radius }
 }
 
 fn text_area(element: Attributes, ems: F64) -> Area {
