@@ -123,3 +123,23 @@ test "any map shows each light's whole pattern, just under its own tower" (
     expect 0.0 <= beats.top - tower.area.bottom <= 5.0
   }
 }
+
+// Painting a harbor over a tower's labels would only hide those instead, so nothing may touch one.
+fn expect_clear_harbors(drawing: Drawing) {
+  expect drawing.crowded(:harbor_name) == [] and drawing.crowded(:harbor_mark) == []
+  expect drawing.whole(:harbor_name) == Harbor.all.map(harbor => "{harbor.title}")
+  expect drawing.whole(:harbor_mark).size == Harbor.all.size
+}
+
+test "nothing touches a harbor's name or mark, for each length of title and pattern" {
+  towers = List.filled(12, Lengths { letters: each(1..=24), beats: each(2..=12) })
+  expect_clear_harbors(map_with(towers, "W"))
+}
+
+test "nothing touches a harbor's name or mark on any map" (
+  towers: [Lengths; 12],
+  x: Mile,
+  y: Mile,
+) {
+  expect_clear_harbors(map_with(towers, "W", [voyage_by(Point { x, y }, Point { x, y })]))
+}
