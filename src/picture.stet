@@ -150,15 +150,19 @@ fn pattern_label(light: Light) -> Html {
 // Which part of a pattern is fixed, and how many pixels east of its tower. It's centered wherever
 // twelve beats have room.
 table pattern_anchor(site: Site) -> (Str, Int) {
-  :far_ness => ("end", 10)  // The map's edge is to its east.
-  else      => ("middle", 0)
+  :firth_head or :the_needle => ("start", -10)  // A harbor is just to the west.
+  :far_ness                  => ("end", 10)     // The map's edge is just to the east.
+  else                       => ("middle", 0)
 }
 
 fn harbor_mark(harbor: Harbor) -> Html {
   (x, y) = (pixel(harbor.x), pixel(harbor.y))
+
+  // The Needle stands where Sorrow Cove's name would end, if it were centered.
+  name_x = if harbor is :sorrow_cove { x - scale } else { x }
   """
     <circle cx="{x}" cy="{y}" r="7" fill="none" stroke="#9fd3ff" stroke-width="2"/>
-    <text x="{x}" y="{y - 12}" text-anchor="middle" font-size="13" font-style="italic" fill="#9fd3ff">{harbor.title}</text>
+    <text x="{name_x}" y="{y - 12}" text-anchor="middle" font-size="13" font-style="italic" fill="#9fd3ff">{harbor.title}</text>
     """
 }
 
