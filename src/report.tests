@@ -1,4 +1,5 @@
 import ./navigator { Glimpse, Reading }
+import ./picture
 import ./title { Title }
 import ./voyage { Ship, Watch }
 
@@ -57,6 +58,39 @@ test "every kind of story calls the towers by their titles" {
   sailed = voyage_with(each(Outcome.all), [each(kinds_of_watch), each(kinds_of_watch)])
   expect story(sailed, titles)
     == story(sailed, Titles {}).replace("St Orrin", "Old Meg").replace("Cape Sorrow", "Wee Tam")
+}
+
+// A ship that's at anchor at dawn, having seen `light` and been unsure which it was.
+fn unsure_of(light: Site, candidates: List<Site>) -> Voyage {
+  var sailed = voyage_with(:waited_offshore, [:recognized(:st_orrin), :unsure(candidates), none])
+  if edit sailed.log[1].sighting is some(seen) { seen.light = light }
+  sailed
+}
+
+test "a ship that was unsure among other lights is said to have seen the real one" {
+  expect story(unsure_of(:black_tooth, [:st_orrin, :cape_sorrow]), Titles {})
+    .ends_with(". She saw Black Tooth, but couldn't tell whether it was St Orrin or Cape Sorrow.")
+  expect story(unsure_of(:cape_sorrow, [:st_orrin, :cape_sorrow]), Titles {})
+    .ends_with(". She couldn't tell St Orrin from Cape Sorrow.")
+}
+
+test "the report, the logbook and the map all name the real light, by its title that night" {
+  sailed = unsure_of(:black_tooth, [:st_orrin, :cape_sorrow, :the_needle])
+  var past = Night {
+    weather: Weather { fog: :mist, tide: :n },
+    lights: [],
+    voyages: [sailed],
+    perfect_nights_in_a_row: 0,
+  }
+
+  past.titles.chosen[:black_tooth] = Title.read("Old Meg") else panic("not a title")
+  told = "The smack Tern waited off Orrinmouth until dawn. "
+    + "She saw Old Meg, but couldn't tell whether it was St Orrin or Cape Sorrow or The Needle."
+  expect night_report(1, past).ships[0].story == told
+  expect logbook(1, sailed, past.titles).ship.story == told
+  expect picture.draw("Night 1", [], past.voyages, past.titles)
+    .xml()
+    .contains("<title>{told.replace("'", "&#39;")}</title>")
 }
 
 test "a ship that's still sailing by a light at dawn isn't said to have lost it" {
