@@ -128,6 +128,10 @@ fn mistakes(voyage: Voyage) -> List<Mistake> {
 }
 
 pub fn story(voyage: Voyage, titles: Titles) -> Text {
+  claim if voyage.sightings().last() is some(last) and was_left_unsure(voyage, last) {
+    result.contains(titles.of(last.light))
+  }
+
   harbor = voyage.ship.bound_for.title
   is_under_way = voyage.log.last()?.heading is not none
   ending: Text = match voyage.outcome {
@@ -146,6 +150,14 @@ pub fn story(voyage: Voyage, titles: Titles) -> Text {
 
   if voyage.outcome is not :waited_offshore or is_under_way { return "{opening} {ending}." }
   "{opening} {ending}. {reason_to_wait(voyage, titles)}"
+}
+
+// She made no mistake, but lay at anchor at dawn, unsure of her last sighting.
+spec fn was_left_unsure(voyage: Voyage, last: Sighting) -> Bool {
+  voyage.outcome is :waited_offshore
+    and voyage.log.last()?.heading is none
+    and mistakes(voyage).is_empty()
+    and last.reading is :unsure(_)
 }
 
 fn reason_to_wait(voyage: Voyage, titles: Titles) -> Text {

@@ -93,6 +93,18 @@ test "the report, the logbook and the map all name the real light, by its title 
     .contains("<title>{told.replace("'", "&#39;")}</title>")
 }
 
+test "any story of a ship that couldn't tell lights apart names the one that she last saw" (
+  outcome: Outcome,
+  log: List<Watch>,
+) {
+  sailed = Voyage { ..voyage_with(outcome, []), log }
+  told = story(sailed, Titles {})
+  if told.contains("couldn't tell") {
+    last = log.filter_map(watch => watch.sighting).last() else panic("she saw nothing")
+    expect told.contains(last.light.first_title)
+  }
+}
+
 test "a ship that's still sailing by a light at dawn isn't said to have lost it" {
   var late = voyage_with(:waited_offshore, [:recognized(:st_orrin)])
   late.log[0].heading = :n
