@@ -53,5 +53,6 @@ None.
 - A ship counts a glimpse against a charted light only within that light's charted range and color, and where no land would hide it. So a longer range does little until it's charted.
 - A lookout catches at most one glimpse in a watch, of any one light in sight. A night has 36 watches.
 - A ship that hasn't arrived or grounded by dawn counts as having waited offshore. If she was under way in the last watch, her story says that she was still making for harbor, and blames no light. Each night has a new fleet.
+- A ship that waited because she was unsure gets "She couldn't tell A from B." If the light that she last saw, C, isn't among those that she considered, it's "She saw C, but couldn't tell whether it was A or B."
 - For `GET /nights`, a `from` that isn't a `next` gives the newest page.
 - Nights fall whether or not anyone plays. If the server was down over several midnights, just one night falls.

@@ -8,6 +8,7 @@ import ./night { Night }
 import ./pattern { write_beats }
 import ./point { Compass, Point }
 import ./sites { Site }
+import ./text_lemmas { join_contains, still_contains }
 import ./title { Titles }
 import ./voyage { Outcome, Sighting, Vessel, Voyage }
 import ./weather { Weather }
@@ -149,7 +150,14 @@ pub fn story(voyage: Voyage, titles: Titles) -> Text {
   }
 
   if voyage.outcome is not :waited_offshore or is_under_way { return "{opening} {ending}." }
-  "{opening} {ending}. {reason_to_wait(voyage, titles)}"
+  (first_sentence, reason) = ("{opening} {ending}. ", reason_to_wait(voyage, titles))
+  prove every site: Site {
+    if reason.contains(titles.of(site)) { (first_sentence + reason).contains(titles.of(site)) }
+  } by {
+    still_contains(first_sentence, reason, "", titles.of(site))
+  }
+
+  first_sentence + reason
 }
 
 // She made no mistake, but lay at anchor at dawn, unsure of her last sighting.
@@ -161,6 +169,10 @@ spec fn was_left_unsure(voyage: Voyage, last: Sighting) -> Bool {
 }
 
 fn reason_to_wait(voyage: Voyage, titles: Titles) -> Text {
+  claim if voyage.sightings().last() is some(seen) and seen.reading is :unsure(_) {
+    result.contains(titles.of(seen.light))
+  }
+
   last = voyage.sightings().last() else return "She saw no light all night."
   is_in_sight = voyage.log.last()?.sighting is not none
   match last.reading {
@@ -168,9 +180,25 @@ fn reason_to_wait(voyage: Voyage, titles: Titles) -> Text {
       "She had {titles.of(site)} in sight, but found no safe way on."
     :recognized(site) | :guessed(site) =>
       "She lost sight of {titles.of(site)}, and found no light to go on by."
-    :unsure(sites) => "She couldn't tell {sites.map(site => titles.of(site)).join(" from ")}."
+    :unsure(sites) => could_not_tell(last.light, sites, titles)
     :not_on_chart => "She saw {titles.of(last.light)}, but nothing on her chart fitted it."
   }
+}
+
+// The light that she really saw may not be among the candidates, as when her chart is out of date.
+fn could_not_tell(seen: Site, candidates: [Site], titles: Titles) -> Text {
+  claim result.contains(titles.of(seen))
+
+  (name, names) = (titles.of(seen), candidates.map(site => titles.of(site)))
+  if candidates.has(seen) {
+    proof join_contains(names, " from ", name)
+    proof still_contains("She couldn't tell ", names.join(" from "), ".", name)
+    return "She couldn't tell {names.join(" from ")}."
+  }
+
+  sentence = "She saw {name}, but couldn't tell whether it was {names.join(" or ")}."
+  prove appears_at(sentence, name, "She saw ".size)
+  sentence
 }
 
 // What ships made of one light. The last four counts add up to the first.
