@@ -999,6 +999,21 @@ test "a title that's too long, blank or broken is refused, and the old one stays
   })
 }
 
+test "a title that's invisible, or hides a character, is bad input from anyone" with scenarios {
+  with_server(() => {
+    (ann, bo) = (sign_up("ann"), sign_up("bo"))
+    expect adopt(ann, "st_orrin").status() == 200
+    for title in ["\u{a0}", "Far Ness\u{200b}", "\u{202e}Meg", "Old\u{2028}Meg"] {
+      expect [ann, bo].map(caller => set_title(caller, "st_orrin", title).status()) == [400, 400]
+    }
+
+    expect title_of(ann, "st_orrin") == "St Orrin"
+    for title in ["Síle’s Light", "灯台", "F\u{430}r Ness"] {
+      expect fields(set_title(ann, "st_orrin", title), "title") == json.quote(title)
+    }
+  })
+}
+
 test "a map shows a title as it was written, and no title can break its XML" with scenarios {
   with_server(() => {
     (ann, master) = (adopt_two_towers().0, log_in("master"))
