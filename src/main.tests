@@ -1351,6 +1351,7 @@ fn expect_true_upkeep(
 
 const tried_titles: List<Text> = [
   "Old Meg", " OLD MEG ", "Síle", "SÍLE", "St Orrin", "cape sorrow", " ", "Old\nMeg",
+  "Old Meg\u{200b}", "\u{a0}",
 ]
 
 // Sends a drawn title, and holds its reply and the tower to the model.

@@ -85,10 +85,19 @@ pub fn keep_up(edit towers: List<Tower>, own: Int, at: Int, job: Upkeep, today: 
 
 pub fn Tower.title(self) -> Text { @titles[@titles.size - 1] }
 
+const refused_in_titles: List<(Int, Int)> = [
+  (0xa0, 0xa0), (0xad, 0xad), (0x61c, 0x61c), (0x2000, 0x200f), (0x2028, 0x202f), (0x205f, 0x206f),
+  (0x3000, 0x3000), (0x3164, 0x3164), (0xfeff, 0xfeff),
+]
+
 // The keeper of `towers[own]` names `towers[at]`. Returns the reply's status.
 pub fn name_tower(edit towers: List<Tower>, own: Int, at: Int, sent: Str) -> Int {
   title = sent.trim()
   if title == "" or title.char_count() > 24 or sent.has('\n') { return 400 }
+  for character in sent.chars {
+    if refused_in_titles.any(((first, last)) => first <= Int(character) <= last) { return 400 }
+  }
+
   if own != at { return 403 }
   for other, tower in towers {
     for held in [tower.titles[0], tower.title()] {

@@ -14,6 +14,34 @@ test "a title has no control character, even at an end" {
   expect Title.read(each("{control}Meg", "Old{control}Meg", "Meg{control}")) is none
 }
 
+// The runs of code points that make a title bad when they stand between `before` and `after`.
+fn refused_between(before: Str, after: Str) -> List<(Int, Int)> {
+  var runs = List<(Int, Int)>()
+  for code in 0..=0x10ffff {
+    character = Char.of(u32(code)) else continue
+    if Title.read("{before}{character}{after}") is not none { continue }
+    if runs.last()?.1 == code - 1 { runs[runs.size - 1].1 = code } else { runs.push((code, code)) }
+  }
+
+  runs
+}
+
+test "of all code points, just the controls and README.md's list are refused, anywhere in a title" {
+  (before, after) = each(("", "Meg"), ("Old", "Meg"), ("Meg", ""))
+  expect refused_between(before, after) == [
+    (0x0, 0x1f),
+    (0x7f, 0xa0),
+    (0xad, 0xad),
+    (0x61c, 0x61c),
+    (0x2000, 0x200f),
+    (0x2028, 0x202f),
+    (0x205f, 0x206f),
+    (0x3000, 0x3000),
+    (0x3164, 0x3164),
+    (0xfeff, 0xfeff),
+  ]
+}
+
 test "a title is taken if another tower has it or began with it, in capitals or not" {
   var titles = Titles {}
   titles.chosen[:st_orrin] = Title { words: "Síle [1]" }
