@@ -110,6 +110,10 @@ then on, in the ships' stories and on the maps, and keeps it when it's freed. It
   when it fell, so a new title doesn't take an old one off a past night's map.
 - Spaces at either end are dropped. What's left has 1 to 24 Unicode code points, and no control
   characters. Anything else gets 400, ahead of the 403 `not_your_tower` that any other member gets.
+- A new title also gets 400 if it has any of these invisible characters: U+00A0, U+00AD, U+061C, U+2000
+  to U+200F, U+2028 to U+202F, U+205F to U+206F, U+3000, U+3164 or U+FEFF. That list is the whole rule.
+  So joined emoji are refused, for their U+200D, and other look-alikes still pass, such as `Far Ness`
+  with a Cyrillic `а`. A tower that already has such a title keeps it until it's renamed.
 - A title that another tower has now, or began with, gets 409 `title_taken`. For this, the capitals A
   to Z match their small letters. So you can always go back to your tower's first title, by sending it.
 
@@ -208,7 +212,7 @@ that are only tested: where the land and reefs are, and which color a tower show
 - No storey or lamp is taken down, and a pattern is never taken away.
 - Nobody but its keeper changes a tower's title, and never to one that another tower has or began with.
   So no two towers ever have the same title, and a tower's first title is never taken from it.
-  Two titles can still look the same, as when one has an invisible character.
+  Two titles can still look the same, as when one has a Cyrillic letter.
 - A change of title leaves the day, and every tower's keeper, works, wear and hours, as they were.
 - Soot and damage only come with a night. Shutters only close for that night's gale, and only open at
   dawn.
@@ -235,7 +239,8 @@ Besides what's named above:
 - Looking up a tower's title for its reply, the stories and the maps.
 - That a title changes no ship's course. The code that sails the ships isn't given the titles.
 - The pictures, requests that race, and recovery from crashes and disk faults.
-- That older data still opens, on the samples in src/before_upkeep and src/before_titles.
+- That older data still opens, on the samples in src/before_upkeep, src/before_titles and
+  src/before_invisibles.
 - That the routes put all of this together. A test plays three weeks of drawn work, upkeep, titles,
   charts and nights over HTTP, and holds the hours, the wear, the titles, the charts carried and every
   sighting to a plain model in src/model.tests.

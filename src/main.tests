@@ -1180,6 +1180,42 @@ test "data from before titles opens with each tower under its first title" with 
   })
 }
 
+// The program that still took invisible characters left these files. Ann had titled St Orrin `Meg`
+// and U+200B, and the harbor master had called a night.
+const invisible_title_store = embed "before_invisibles/store/"
+
+test "a stored title with an invisible character stays until it's changed, and on past nights"
+    with scenarios {
+  scenarios.run(main, autostart: false, () => {
+    for (name, contents) in invisible_title_store { scenarios.write_file("data/{name}", contents) }
+    (warden, old_title) = (appoint("warden"), "Meg\u{200b}")
+    expect title_of(warden, "st_orrin") == old_title
+
+    // A scene can't log in as Ann, so the warden takes her place.
+    expect warden.delete("/towers/st_orrin/keeper").status() == 204
+    expect adopt(warden, "st_orrin").status() == 200
+    expect set_title(warden, "st_orrin", old_title).status() == 400
+
+    // Another tower's title and a new night both store the old one again.
+    expect set_title(light_up("bo", "far_ness", "*-"), "far_ness", "Hope").status() == 200
+    later = warden.post("/nights", "").int_at("night")
+    kill()
+    start([])
+    expect title_of(warden, "st_orrin") == old_title
+    expect map_at("/coast/map.svg").whole(:title).has(old_title)
+
+    expect set_title(warden, "st_orrin", "Meg").status() == 200
+    for _ in 0..2 {
+      expect title_of(warden, "st_orrin") == "Meg"
+      for night in [1, later] {
+        expect map_at("/nights/{night}/map.svg").whole(:title).has(old_title)
+      }
+
+      start([])
+    }
+  })
+}
+
 fn map_at(path: Str) -> Drawing { read_map(anonymous().get(path).body) }
 
 test "a short title leaves all of Far Ness's beats on the maps" with scenarios {
@@ -1350,8 +1386,16 @@ fn expect_true_upkeep(
 }
 
 const tried_titles: List<Text> = [
-  "Old Meg", " OLD MEG ", "Síle", "SÍLE", "St Orrin", "cape sorrow", " ", "Old\nMeg",
-  "Old Meg\u{200b}", "\u{a0}",
+  "Old Meg",
+  " OLD MEG ",
+  "Síle",
+  "SÍLE",
+  "St Orrin",
+  "cape sorrow",
+  " ",
+  "Old\nMeg",
+  "Old Meg\u{200b}",
+  "\u{a0}",
 ]
 
 // Sends a drawn title, and holds its reply and the tower to the model.

@@ -86,8 +86,15 @@ pub fn keep_up(edit towers: List<Tower>, own: Int, at: Int, job: Upkeep, today: 
 pub fn Tower.title(self) -> Text { @titles[@titles.size - 1] }
 
 const refused_in_titles: List<(Int, Int)> = [
-  (0xa0, 0xa0), (0xad, 0xad), (0x61c, 0x61c), (0x2000, 0x200f), (0x2028, 0x202f), (0x205f, 0x206f),
-  (0x3000, 0x3000), (0x3164, 0x3164), (0xfeff, 0xfeff),
+  (0xa0, 0xa0),
+  (0xad, 0xad),
+  (0x61c, 0x61c),
+  (0x2000, 0x200f),
+  (0x2028, 0x202f),
+  (0x205f, 0x206f),
+  (0x3000, 0x3000),
+  (0x3164, 0x3164),
+  (0xfeff, 0xfeff),
 ]
 
 // The keeper of `towers[own]` names `towers[at]`. Returns the reply's status.

@@ -16,13 +16,24 @@ pub Title is Shown {
 }
 
 pub Title is FromText {
-  misfit = "must be 1 to 24 characters, with no control characters"
+  misfit = "must be 1 to 24 characters, with no control or invisible characters"
 
   fn read(text: Str) -> Title? {
+    if text.chars.any(is_invisible) { none } else { Title.read_saved(text) }
+  }
+
+  // Stored titles may have invisible characters, since those were once allowed.
+  fn read_saved(text: Str) -> Title? {
     words = text.trim_chars(" ")
     if not (1 <= words.char_count() <= max_characters) or words.has_controls() { return none }
     Title { words }
   }
+}
+
+table is_invisible(character: Char) -> Bool {
+  '\u{a0}' or '\u{ad}' or '\u{61c}' or '\u{3000}' or '\u{3164}' or '\u{feff}' => true
+  '\u{2000}'..='\u{200f}' or '\u{2028}'..='\u{202f}' or '\u{205f}'..='\u{206f}' => true
+  else => false
 }
 
 // Every tower's title at one time.

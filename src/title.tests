@@ -1,5 +1,5 @@
 test "a title loses the spaces at its ends, and is otherwise kept as it was written" {
-  words = each("M", "oLD  Meg", "Meg & <Tom>", "\u{a0}Meg\u{3000}", "Si\u{301}le", "a\u{200d}b")
+  words = each("M", "oLD  Meg", "Meg & <Tom>", "\u{1680}Meg\u{1680}", "Si\u{301}le", "a\u{34f}b")
   padding = " ".repeat(each(0, 1, 30))
   expect Title.read("{padding}{words}{padding}")?.words == words
 }
