@@ -38,7 +38,8 @@ those who have joined log in without it.
 
 **Remove a member** as the harbor master, with `DELETE /members/:name`. Their tokens and password stop
 working, and their name and tower are free at once. The tower keeps its light and its hours. To keep
-them from joining again, change the invitation first.
+them from joining again, change the invitation first. `GET /members` has everyone's name, as it was
+written at joining, sorted by code point.
 
 **Replace a harbor master.** The last one can't leave: `DELETE /me` gets 409 `last_harbor_master`. If
 the password leaks, start the server with a new `HARBOR_MASTER` name, which no member has, and a new
@@ -123,6 +124,7 @@ then on, in the ships' stories and on the maps, and keeps it when it's freed. It
 |-|-|-|
 | `POST /join`, `POST /login` | anyone | Send `name` and `password`, and get a bearer token. Joining may take an `invitation` too |
 | `POST /logout`, `DELETE /me` | members | Leave. After ten minutes, deleting an account takes its `password` |
+| `GET /members` | harbor master | Every member's `name`, whether they're a `harbor_master`, and their `tower` or null |
 | `DELETE /members/:name` | harbor master | Remove a member who isn't a harbor master, and free their tower |
 | `GET /coast`, `/coast/map.svg` | anyone | The day, the next gale, the harbors and the map, or a picture of where the lights reach |
 | `GET /towers`, `/towers/:site` | members | Keepers, work done, wear and what the next job costs |

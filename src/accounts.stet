@@ -1,5 +1,6 @@
-// Signing up, logging in, leaving and being removed.
+// Signing up, logging in, leaving, and being listed or removed.
 import error
+import json { Json }
 import settings
 import server/account
 import server/http { Anyone, NoLimit, Request, Response, SignedIn, Staff, WithSlashes }
@@ -7,10 +8,15 @@ import server/members
 import server/verbs { Verbs }
 import ./access
 import ./invitation { Invitation }
-import ./state { database }
+import ./state { database, harbor_master_role }
 
 pub fn add_routes(edit router: http.Router<Text>) {
+  claim before http.Router.adds(_, route, _) {
+    if route.text == "GET /members" { route.entry is :staff }
+  }
+
   router.write("POST /logout", log_out)
+  router.read("GET /members", list)
 
   // The * makes a name with a %2F an unknown one, and not a bad path.
   router.write("DELETE /members/:name*", remove)
@@ -62,6 +68,26 @@ fn leave(caller: SignedIn<Text>, request: Request) -> Response {
     tx.allow_when_full()
     members.remove_account(edit tx, tx.user_id, members.as_self(), database)
     http.empty(204)
+  })
+}
+
+data MemberReply { name: Text, harbor_master: Bool, tower: Text? }
+MemberReply is Json { writes_null = true }
+
+data MembersReply is Json { members: List<MemberReply> }
+
+fn list(_: Staff<Text>, request: Request) -> MembersReply {
+  everyone = database.members()
+  database.read(request, state => {
+    var listed = everyone.list().items.map(member => MemberReply {
+      name: member.name,
+      harbor_master: member.role >= harbor_master_role,
+      tower: state.towers.find(it => it.keeper, member.id).map(((site_name, _)) => site_name),
+    })
+
+    // Texts compare by their UTF-8 bytes, which is the order of their code points.
+    listed.sort_by(member => member.name[..])
+    MembersReply { members: listed }
   })
 }
 

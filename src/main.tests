@@ -402,6 +402,85 @@ test "only the harbor master removes a member, and never a harbor master" with s
   })
 }
 
+fn listed_names(master: TestClient) -> List<Text> {
+  reply = master.get("/members")
+  List.filled_by(reply.int_at("members.size"), at => reply.text_at("members.{at}.name"))
+}
+
+test "only the harbor master lists the members, who needn't keep a tower" with scenarios {
+  with_server(() => {
+    (mo, master) = (sign_up("mo"), log_in("master"))
+    expect adopt(mo, "st_orrin").status() == 200
+    expect set_title(mo, "st_orrin", "Old Meg").status() == 200
+    expect mo.delete("/towers/st_orrin/keeper").status() == 204
+    ann = sign_up("ann")
+    expect adopt(ann, "st_orrin").status() == 200
+    zed = sign_up("Zed")
+
+    expect master.get("/members").body
+      == `{"members":[`
+        + `{"name":"Zed","harbor_master":false,"tower":null},`
+        + `{"name":"ann","harbor_master":false,"tower":"st_orrin"},`
+        + `{"name":"master","harbor_master":true,"tower":null},`
+        + `{"name":"mo","harbor_master":false,"tower":null}]}`
+    expect [ann, zed, anonymous()].map(caller => caller.get("/members").status()) == [403, 403, 401]
+
+    expect master.delete("/members/mo").status() == 204
+    expect listed_names(master) == ["Zed", "ann", "master"]
+    kill()
+    start([])
+    expect listed_names(master) == ["Zed", "ann", "master"]
+  })
+}
+
+test "names are listed as they were written, by code point, and each one removes its member"
+    with scenarios {
+  with_server(() => {
+    names: List<Text> = ["Bo@Example.COM", "E\u{301}mile", "a  b", "master", "Ída", "Ｚed", "𠮷田"]
+    others = names.filter(name => name != "master")
+    for name in others.reversed() { expect join_with(name, none).status() == 200 }
+
+    master = log_in("master")
+    expect listed_names(master) == names
+    for name in others {
+      expect master.delete("/members/{name.percent_encode()}").status() == 204
+    }
+
+    expect listed_names(master) == ["master"]
+  })
+}
+
+test "the list has every harbor master, and a name that's used again brings no tower"
+    with scenarios {
+  with_server(() => {
+    (warden, ann) = (appoint("warden"), sign_up("ann"))
+    expect adopt(warden, "far_ness").status() == 200 and adopt(ann, "st_orrin").status() == 200
+    expect ann.delete("/me").status() == 204
+    expect listed_names(warden) == ["master", "warden"]
+
+    _ = sign_up("ann")
+    expect warden.get("/members").json_at("members")
+      == `[{"name":"ann","harbor_master":false,"tower":null},`
+        + `{"name":"master","harbor_master":true,"tower":null},`
+        + `{"name":"warden","harbor_master":true,"tower":"far_ness"}]`
+  })
+}
+
+test "a list that races a change of keeper never gives one tower to two members" with scenarios {
+  with_server(() => {
+    (ann, bo, master) = (sign_up("ann"), sign_up("bo"), log_in("master"))
+    expect adopt(ann, "st_orrin").status() == 200
+    replies = simulate(only: [], () => tasks.map_index(3, at => match at {
+      0 => master.get("/members")
+      1 => master.delete("/members/ann")
+      else => adopt(bo, "st_orrin")
+    }))
+
+    expect replies[0].status() == 200 and replies[1].status() == 204
+    expect replies[0].body.count("st_orrin") <= 1 and replies[0].body.contains(`"name":"bo"`)
+  })
+}
+
 test "a removed member's name is free again, and brings no tower with it" with scenarios {
   with_server(() => {
     master = log_in("master").with_header("idempotency-key", "remove ann")
