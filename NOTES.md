@@ -9,7 +9,7 @@ None.
 3. A light is never seen through a headland or beyond its range.
 4. Nobody else works on my tower, except to clean or repair it, or takes it while I keep it. Only the harbor master can relieve me of it.
 5. Every hour of work, on any tower, comes once out of the six of the worker's own tower, and work that's refused costs nothing. Nothing that's built can be taken down.
-6. A chart that has been issued and a night that has been reported never change.
+6. A chart that has been issued and a night that has been reported never change. A past night does get today's wording and map layout, since neither changes what happened.
 7. No ship runs aground unless it mistook one light for another.
 8. A coast that has a harbor master never loses its last one, even if two try to leave at once.
 9. While an invitation is set, nobody joins without it.

@@ -118,6 +118,13 @@ then on, in the ships' stories and on the maps, and keeps it when it's freed. It
 - A title that another tower has now, or began with, gets 409 `title_taken`. For this, the capitals A
   to Z match their small letters. So you can always go back to your tower's first title, by sending it.
 
+### Read the maps
+
+Every map has each light's whole pattern under its tower, as `●` (lit) and `○` (dark), whatever the
+titles. No tower, title or pattern covers a harbor's name or mark, so long as a title's letters are no
+wider than `W`. A title of wider letters may cover a harbor or run off the map, and two neighbors' long
+titles may run into each other. All of this is measured in the DejaVu fonts.
+
 ## Routes
 
 | Route | Who | What |
@@ -185,8 +192,11 @@ that are only tested: where the land and reefs are, and which color a tower show
 
 **Reports**
 - A night's totals count its ships' outcomes. Its report has each ship with its own chart's edition
-  and outcome, every mistake that it made, and no others. The stories, the counts for each light, the
-  logbook's lines, and the routes that find a night and send it as JSON are only tested.
+  and outcome, every mistake that it made, and no others. The counts for each light, the logbook's
+  lines, and the routes that find a night and send it as JSON are only tested.
+- If a ship made no mistake, and lay at anchor at dawn unsure of her last sighting, her story names the
+  light that she really saw. That no other ship is said to have been unsure, the rest of each story's
+  words, and putting it in the report, the logbook and the map are only tested.
 
 **Work**
 - A job does just what was asked, at its price in hours. It's only refused for lack of room, of hours,
@@ -201,6 +211,8 @@ that are only tested: where the land and reefs are, and which color a tower show
 - `POST /join` is the only route that signs people up with a password, and they first have to pass the
   invitation's check. While an invitation is set, that passes its exact phrase and nothing else. That
   the check is given the right phrases, from `INVITATION` and from the request, is only tested.
+- `GET /members` is behind the library's check for staff. That only harbor masters count as staff, and
+  what the list holds, are only tested.
 - Freeing a removed member's tower leaves every tower's work and hours as they were, and every other
   keeper in place. That the tower does get freed when its keeper leaves, or by the time of the harbor
   master's reply when they're removed, is only tested.
