@@ -8,7 +8,6 @@ import ./night { Night }
 import ./pattern { write_beats }
 import ./point { Compass, Point }
 import ./sites { Site }
-import ./text_lemmas { join_contains, still_contains }
 import ./title { Titles }
 import ./voyage { Outcome, Sighting, Vessel, Voyage }
 import ./weather { Weather }
@@ -150,14 +149,7 @@ pub fn story(voyage: Voyage, titles: Titles) -> Text {
   }
 
   if voyage.outcome is not :waited_offshore or is_under_way { return "{opening} {ending}." }
-  (first_sentence, reason) = ("{opening} {ending}. ", reason_to_wait(voyage, titles))
-  prove every site: Site {
-    if reason.contains(titles.of(site)) { (first_sentence + reason).contains(titles.of(site)) }
-  } by {
-    still_contains(first_sentence, reason, "", titles.of(site))
-  }
-
-  first_sentence + reason
+  "{opening} {ending}. {reason_to_wait(voyage, titles)}"
 }
 
 // She made no mistake, but lay at anchor at dawn, unsure of her last sighting.
@@ -192,13 +184,17 @@ fn could_not_tell(seen: Site, candidates: [Site], titles: Titles) -> Text {
   (name, names) = (titles.of(seen), candidates.map(site => titles.of(site)))
   if candidates.has(seen) {
     proof join_contains(names, " from ", name)
-    proof still_contains("She couldn't tell ", names.join(" from "), ".", name)
     return "She couldn't tell {names.join(" from ")}."
   }
 
-  sentence = "She saw {name}, but couldn't tell whether it was {names.join(" or ")}."
-  prove appears_at(sentence, name, "She saw ".size)
-  sentence
+  "She saw {name}, but couldn't tell whether it was {names.join(" or ")}."
+}
+
+proof fn join_contains(words: [[u8]], separator: [u8], word: [u8]) {
+  require words.has(word)
+  claim words.join(separator).contains(word)
+
+  if words[words.size - 1] != word { join_contains(words[..words.size - 1], separator, word) }
 }
 
 // What ships made of one light. The last four counts add up to the first.
