@@ -1,7 +1,8 @@
 import ./coast { home }
+import ./samples
 
 fn lit(site: Site) -> Light {
-  pattern = Pattern.of([true, false]) else panic("not a pattern")
+  pattern = samples.pattern("*-")
   Light { site, pattern, range: 10, colored_range: 5, sectors: Sectors { sw: :red, e: :dark } }
 }
 

@@ -1,9 +1,8 @@
 import ./light { Sectors }
-import ./pattern { Pattern, read_beats }
+import ./samples
 
 fn charted(site: Site, text: Str, sectors: Sectors = Sectors {}) -> Light {
-  pattern = Pattern.read(text) else panic("not a pattern")
-  Light { site, pattern, range: 12, colored_range: 8, sectors }
+  Light { site, pattern: samples.pattern(text), range: 12, colored_range: 8, sectors }
 }
 
 // Reckons that the ship is at (33, 22), where both St Orrin and Cape Sorrow may lie due north.
@@ -13,11 +12,7 @@ fn off_st_orrin(temper: Temper, lights: [Light]) -> Navigator {
 }
 
 fn due_north(miles: Int, beats: Str, color: Color = :white) -> Glimpse {
-  Glimpse {
-    offset: Point { x: 0, y: miles },
-    color,
-    beats: read_beats(beats) else panic("not beats"),
-  }
+  Glimpse { offset: Point { x: 0, y: miles }, color, beats: samples.beats(beats) }
 }
 
 const neighbors: List<Light> = [charted(:st_orrin, "*--"), charted(:cape_sorrow, "**--")]

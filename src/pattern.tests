@@ -1,17 +1,17 @@
-fn pattern(text: Str) -> Pattern { Pattern.read(text) else panic("not a pattern") }
+import ./samples
 
 fn could_show(text: Str, fragment: Str) -> Bool {
-  pattern(text).could_show(read_beats(fragment) else panic("not beats"))
+  samples.pattern(text).could_show(samples.beats(fragment))
 }
 
 fn spelled(bits: Int, size: Int) -> Text {
   bits.to_radix(2, size).replace("1", "*").replace("0", "-")
 }
 
-expect pattern("--*-*") == pattern("*-*--")
-expect pattern("-*-*-*") == pattern("*-")
-expect pattern("**-*---") != pattern("*-**---")  // One is the other backwards.
-expect "{pattern("-*--**")}" == "**-*--"
+expect samples.pattern("--*-*") == samples.pattern("*-*--")
+expect samples.pattern("-*-*-*") == samples.pattern("*-")
+expect samples.pattern("**-*---") != samples.pattern("*-**---")  // One is the other backwards.
+expect "{samples.pattern("-*--**")}" == "**-*--"
 
 test "a pattern flashes, and has at most twelve beats" {
   expect Pattern.read(each("", "*", "-", "***", "---", "*-x", "* -", "*------------")) is none
@@ -29,19 +29,20 @@ test "every pattern there is flashes as written, and is the same from each start
   for size in 2..=12 {
     for bits in 1..(1 << size) - 1 {
       text = spelled(bits, size)
-      written = pattern(text)
+      written = samples.pattern(text)
       shown = write_beats(written.fragment(0, 3 * size))
       expect shown.contains(text + text) and size % written.period() == 0
 
       // Each turn by one beat is tried, so each longer turn is too.
-      expect pattern("{text[1..]}{text[..1]}") == written
+      expect samples.pattern("{text[1..]}{text[..1]}") == written
     }
   }
 }
 
 test "a pattern could show just what's somewhere in its repeats" (bits: u8, seen: List<Bool>) {
   text = "*-" + spelled(bits, 1)
-  expect pattern(text).could_show(seen) == text.repeat(seen.size + 1).contains(write_beats(seen))
+  expect samples.pattern(text).could_show(seen)
+    == text.repeat(seen.size + 1).contains(write_beats(seen))
 }
 
 // Drawn beats seldom fit once there are eight of them, so this tries all that a lookout can catch.
@@ -52,12 +53,11 @@ test "each fragment of four to eight beats fits just the patterns that have it" 
   size: PatternSize,
 ) {
   text = spelled(1 + Int(bits) % ((1 << size) - 2), size)
-  (written, repeats) = (pattern(text), text.repeat(5))
+  (written, repeats) = (samples.pattern(text), text.repeat(5))
   for caught in 4..=8 {
     for seen in 0..1 << caught {
       fragment = spelled(seen, caught)
-      expect written.could_show(read_beats(fragment) else panic("not beats"))
-        == repeats.contains(fragment)
+      expect written.could_show(samples.beats(fragment)) == repeats.contains(fragment)
     }
   }
 }

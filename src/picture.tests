@@ -1,21 +1,12 @@
 import ./light { Sectors }
 import ./map_reader { Drawing, read_map }
-import ./pattern { Pattern }
-import ./title { Title }
-import ./voyage { Ship, Watch }
+import ./samples
+import ./voyage { Watch }
 
 // A ship that was at `midway` during the night, and at `end` by dawn.
 fn voyage_by(midway: Point, end: Point) -> Voyage {
   start = Point { x: 30, y: 23 }
-  ship = Ship {
-    name: "Tern",
-    vessel: :smack,
-    temper: :bold,
-    bound_for: :tarn,
-    start,
-    reckoning: start,
-  }
-
+  ship = samples.tern(:tarn, start)
   log = [start, midway].map(at => Watch {
     position: at,
     sighting: none,
@@ -84,8 +75,8 @@ fn Lengths.pattern(self) -> Text { "*{"-".repeat(@beats - 1)}" }
 fn map_with(towers: [Lengths], letter: Str, voyages: [Voyage] = []) -> Drawing {
   var titles = Titles {}, lights = List<Light>()
   for at, site in Site.all {
-    titles.chosen[site] = Title.read(letter.repeat(towers[at].letters)) else panic("not a title")
-    flashes = Pattern.read(towers[at].pattern()) else panic("not a pattern")
+    titles.chosen[site] = samples.title(letter.repeat(towers[at].letters))
+    flashes = samples.pattern(towers[at].pattern())
     lights.push(Light { site, pattern: flashes, range: 3, colored_range: 3, sectors: Sectors {} })
   }
 

@@ -1,21 +1,13 @@
 import ./navigator { Glimpse, Reading }
 import ./picture
-import ./title { Title }
-import ./voyage { Ship, Watch }
+import ./samples
+import ./voyage { Watch }
 
 const offing = Point { x: 30, y: 22 }
 
 // A voyage with a watch at anchor for each reading of St Orrin. In a none, nothing was seen.
 fn voyage_with(outcome: Outcome, readings: [Reading?]) -> Voyage {
-  ship = Ship {
-    name: "Tern",
-    vessel: :smack,
-    temper: :bold,
-    bound_for: :orrinmouth,
-    start: offing,
-    reckoning: offing,
-  }
-
+  ship = samples.tern(:orrinmouth, offing)
   glimpse = Glimpse { offset: Point { x: 0, y: 6 }, color: :red, beats: [false, true, true] }
   log = readings.map(reading => {
     Watch {
@@ -52,7 +44,7 @@ test "a story says how the ship ended, and what went wrong" {
 test "every kind of story calls the towers by their titles" {
   var titles = Titles {}
   for (site, words) in [(Site.st_orrin, "Old Meg"), (Site.cape_sorrow, "Wee Tam")] {
-    titles.chosen[site] = Title.read(words) else panic("not a title")
+    titles.chosen[site] = samples.title(words)
   }
 
   sailed = voyage_with(each(Outcome.all), [each(kinds_of_watch), each(kinds_of_watch)])
@@ -83,7 +75,7 @@ test "the report, the logbook and the map all name the real light, by its title 
     perfect_nights_in_a_row: 0,
   }
 
-  past.titles.chosen[:black_tooth] = Title.read("Old Meg") else panic("not a title")
+  past.titles.chosen[:black_tooth] = samples.title("Old Meg")
   told = "The smack Tern waited off Orrinmouth until dawn. "
     + "She saw Old Meg, but couldn't tell whether it was St Orrin or Cape Sorrow or The Needle."
   expect night_report(1, past).ships[0].story == told

@@ -1,25 +1,28 @@
-fn pattern(text: Str) -> Pattern { Pattern.read(text) else panic("not a pattern") }
+import ./samples
 
 test "a job is refused when the day's hours or the room run out" {
   var works = Works { storeys: 4, lamps: 5 }, hours: Hours = 6
   expect works.carry_out(:add_lamp, edit hours) fails :at_the_limit
   works.carry_out(:add_storey, edit hours)
   expect works.storeys == 5 and hours == 0
-  expect works.carry_out(:set_pattern(pattern("*-")), edit hours) fails :not_enough_hours(1, 0)
+  expect works.carry_out(:set_pattern(samples.pattern("*-")), edit hours) fails :not_enough_hours(
+    1,
+    0,
+  )
 }
 
 test "the same pattern from another starting point takes no work" {
-  var works = Works { pattern: pattern("**-*-") }, hours: Hours = 0
-  works.carry_out(:set_pattern(pattern("*-**-")), edit hours)
+  var works = Works { pattern: samples.pattern("**-*-") }, hours: Hours = 0
+  works.carry_out(:set_pattern(samples.pattern("*-**-")), edit hours)
 }
 
 test "a tower is dark without both a lamp and a pattern" {
   expect Works { storeys: 5, lamps: 5 }.light(:st_orrin) is none
-  expect Works { storeys: 5, pattern: pattern("*-") }.light(:st_orrin) is none
+  expect Works { storeys: 5, pattern: samples.pattern("*-") }.light(:st_orrin) is none
 }
 
 fn ranges(site: Site, storeys: Level, lamps: Level) -> (Int, Int)? {
-  light = try Works { storeys, lamps, pattern: pattern("*-") }.light(site)
+  light = try Works { storeys, lamps, pattern: samples.pattern("*-") }.light(site)
   (light.range, light.colored_range)
 }
 

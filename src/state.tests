@@ -2,8 +2,7 @@
 // would notice if a rule were weakened or removed.
 
 import ./light { Sectors }
-import ./pattern
-import ./title { Title }
+import ./samples
 
 fn kept_by(id: Str) -> Tower { Tower { keeper: Keeper { id, name: id } } }
 
@@ -73,7 +72,7 @@ test "all work comes out of the day's hours" {
   )
 }
 
-const half_built = Works { storeys: 2, lamps: 2, pattern: pattern.Pattern.read("*--") }
+const half_built = Works { storeys: 2, lamps: 2, pattern: samples.pattern("*--") }
 
 // Ann has lit Gull Ness, and has no hours left today.
 fn with_one_light(condition: Condition = Condition {}) -> State {
@@ -201,7 +200,7 @@ test "nothing that's built is taken down, even if the hours add up" {
 test "a pattern can be changed, but not taken away" {
   var before = with_one_light()
   _ = before.pass_night(1)
-  new_pattern = each(pattern.Pattern.read("*-"), none)
+  new_pattern = each(some(samples.pattern("*-")), none)
   works = Works { ..half_built, pattern: new_pattern }
   changed = Tower { ..before.tower(:gull_ness), works, hours_left: 5 }
   rule = broken_rule(before, "ann", state => state.towers.put("gull_ness", changed))
@@ -209,7 +208,7 @@ test "a pattern can be changed, but not taken away" {
 }
 
 fn put_title(edit state: State, site: Site, words: Str) {
-  state.titles.chosen[site] = Title.read(words) else panic("not a title")
+  state.titles.chosen[site] = samples.title(words)
 }
 
 test "only its keeper changes a tower's title" {
@@ -378,7 +377,7 @@ test "perfect nights are counted until a ship fails to arrive" {
   var state = State {}, in_a_row = 0, longest = 0
   patterns = ["*-", "*--", "***-", "**--", "*----", "**-"]
   for site in Site.all {
-    works = Works { storeys: 5, lamps: 5, pattern: pattern.Pattern.read(patterns[Int(site) % 6]) }
+    works = Works { storeys: 5, lamps: 5, pattern: samples.pattern(patterns[Int(site) % 6]) }
     state.towers.put(site.name, Tower { works })
   }
 

@@ -1,10 +1,11 @@
-import ./pattern { Pattern }
+import ./pattern { write_beats }
 import ./restoration { Level, Works }
+import ./samples
 
 // Lights every tower, taking the patterns in turn from west to east.
 fn lit_coast(level: Level, patterns: [Text]) -> List<Light> {
   Site.all.filter_map(site => {
-    pattern = Pattern.read(patterns[Int(site) % patterns.size])
+    pattern = samples.pattern(patterns[Int(site) % patterns.size])
     Works { storeys: level, lamps: level, pattern }.light(site)
   })
 }
@@ -57,7 +58,7 @@ data Plan { storeys: Level, lamps: Level, pattern: PatternNumber, sectors: light
 fn lights_of(plans: [Plan; 12]) -> List<Light> {
   Site.all.filter_map(site => {
     Plan { storeys, lamps, pattern, sectors } = plans[Int(site)]
-    Works { storeys, lamps, pattern: Pattern.read(varied[pattern]), sectors }.light(site)
+    Works { storeys, lamps, pattern: samples.pattern(varied[pattern]), sectors }.light(site)
   })
 }
 
@@ -91,7 +92,7 @@ test "a glimpse is a true piece of the light that was seen, cut short by the nig
     expect source.seen_from(home, watch.position, fog.visibility) == glimpse.color
     expect glimpse.beats.size == fog.beats
     expect glimpse.beats.has(true)
-      and "{source.pattern}".repeat(5).contains(pattern.write_beats(glimpse.beats))
+      and "{source.pattern}".repeat(5).contains(write_beats(glimpse.beats))
   }
 }
 

@@ -1,11 +1,12 @@
 import ./light { Sectors }
-import ./pattern { Pattern, write_beats }
+import ./pattern { write_beats }
+import ./samples
 
 // What 1,000 lookouts catch of St Orrin from one place. It reaches ten miles, or five in color.
 fn glimpses(fog: Fog, east: Int, south: Int, flashes: Str = "**-") -> List<Glimpse> {
   light = Light {
     site: :st_orrin,
-    pattern: Pattern.read(flashes) else panic("not a pattern"),
+    pattern: samples.pattern(flashes),
     range: 10,
     colored_range: 5,
     sectors: Sectors { e: :red, w: :dark },
