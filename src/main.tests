@@ -8,7 +8,7 @@ import server/scenarios {
   Reply, TestClient, anonymous, as_user, checkpoint, count_files_containing, day, kill, run_command,
   start, start_command, wait,
 }
-import ./map_reader { Drawing, read_map }
+import ./map_reader { Drawing, expect_clear_harbors, read_map }
 import ./model
 import ./sites { Site }
 
@@ -680,10 +680,10 @@ test "anyone can see the coast, and a night's map has its lights and ships" with
 
     coast = anonymous().get("/coast")
     expect coast.int_at("day") == 2 and coast.int_at("map.size") == 30
-    (today, night) = (anonymous().get("/coast/map.svg"), anonymous().get("/nights/1/map.svg"))
-    expect today.header("content-type").starts_with("image/svg+xml")
-    expect today.body.contains("●○○") and today.body.count("<polyline") == 0
-    expect night.body.contains("●○○") and night.body.count("<polyline") == 12
+    expect anonymous().get("/coast/map.svg").header("content-type").starts_with("image/svg+xml")
+    (today, night) = (map_at("/coast/map.svg"), map_at("/nights/1/map.svg"))
+    expect today.texts(:pattern) == ["*--"] and today.tracks.size == 0
+    expect night.texts(:pattern) == ["*--"] and night.tracks.size == 12
   })
 }
 
@@ -848,15 +848,6 @@ fn play_first_gale() -> Players {
   players
 }
 
-// The patterns that a map shows, from west to east.
-fn flashes_on(path: Str) -> List<Text> {
-  anonymous()
-    .get(path).body
-    .split('>')
-    .filter(rest => rest.starts_with("●"))
-    .map(rest => rest.cut('<').0.replace("●", "*").replace("○", "-"))
-}
-
 test "its keeper may shutter a tower against a gale, and it's dark that night" with scenarios {
   with_server(() => {
     Players { bo, cy, di, master, .. } = play_opening()
@@ -876,7 +867,7 @@ test "its keeper may shutter a tower against a gale, and it's dark that night" w
 
     expect fields(bo.get("/towers/the_maiden"), "pattern lamp_reach") == `"*--" 6`
     expect bo.get("/charts").json_at("out_of_date") == "[]"
-    expect flashes_on("/coast/map.svg") == ["**--", "***-"]
+    expect map_at("/coast/map.svg").texts(:pattern) == ["**--", "***-"]
 
     go_to_day(master, 11)
     expect fields(bo.get("/nights/10"), "lights.size lights.0.site lights.1.site")
@@ -886,7 +877,7 @@ test "its keeper may shutter a tower against a gale, and it's dark that night" w
         .contains(`"light":"the_maiden"`)
     }
 
-    expect flashes_on("/nights/10/map.svg") == ["**--", "***-"]
+    expect map_at("/nights/10/map.svg").texts(:pattern) == ["**--", "***-"]
     expect damaged(bo, 10) == `["gull_ness"]`
   })
 }
@@ -910,7 +901,7 @@ test "a damaged tower shows the reserve light, and ships learn of it from their 
     expect master.get("/charts/1").text_at("lights.0.pattern") == "**--"
 
     go_to_day(master, 12)
-    expect flashes_on("/nights/11/map.svg") == ["*-", "*--", "***-"]
+    expect map_at("/nights/11/map.svg").texts(:pattern) == ["*-", "*--", "***-"]
     night = master.get("/nights/11")
     for at in 0..12 {
       is_smack = night.text_at("ships.{at}.vessel") == "smack"
@@ -1310,11 +1301,6 @@ test "a short title leaves all of Far Ness's beats on the maps" with scenarios {
       expect map_at(path).whole(:pattern) == ["**---*--"]
     }
   })
-}
-
-fn expect_clear_harbors(drawing: Drawing) {
-  expect drawing.whole(:harbor_name) == ["Saltby", "Orrinmouth", "Sorrow Cove", "Tarn"]
-  expect drawing.whole(:harbor_mark).size == 4
 }
 
 test "a fresh coast's harbors are clear" with scenarios {

@@ -17,8 +17,22 @@ pub type Kind = tower | title | pattern | harbor_name | harbor_mark
 // A pattern's `text` is in `*` and `-`.
 pub data Mark { kind: Kind, text: Text, area: Area }
 
-// The marks are in the order that they're painted.
-pub data Drawing { edges: Area, marks: List<Mark> }
+// The points that a ship's line runs through, each as its x and y.
+pub type Track = List<(F64, F64)>
+
+pub data Drawing {
+  edges: Area,
+  marks: List<Mark>,  // in the order that they're painted
+  tracks: List<Track>,
+  caption: Caption,
+}
+
+pub data Caption { text: Text, baseline: F64 }
+
+// All the texts of this kind, whether or not they can be seen.
+pub fn Drawing.texts(self, kind: Kind) -> List<Text> {
+  @marks.filter(mark => mark.kind == kind).map(mark => mark.text)
+}
 
 // The texts of this kind that are inside the picture, with no other mark painted over them.
 pub fn Drawing.whole(self, kind: Kind) -> List<Text> {
@@ -38,17 +52,26 @@ pub fn Drawing.crowded(self, kind: Kind) -> List<Mark> {
   })
 }
 
+// Painting a harbor over a tower's labels would only hide those instead, so nothing may touch one.
+pub fn expect_clear_harbors(drawing: Drawing) {
+  expect drawing.crowded(:harbor_name) == [] and drawing.crowded(:harbor_mark) == []
+  expect drawing.whole(:harbor_name) == ["Saltby", "Orrinmouth", "Sorrow Cove", "Tarn"]
+  expect drawing.whole(:harbor_mark).size == 4
+}
+
 // An element's own attributes, and those of the elements around it.
 data Attributes { values: Map<Text, Text> = Map() }
 
 fn Attributes.numbers(self, name: Str) -> List<F64> {
-  (@values.get(name) else panic("there's no {name}")).words().map(word => number(word))
+  value = @values.get(name) else panic("there's no {name}")
+  value.replace(",", " ").words().map(word => number(word))
 }
 
 fn number(text: Str) -> F64 { text.to_float() else panic("not a number") }
 
 pub fn read_map(svg: Str) -> Drawing {
-  var open: List<Attributes> = [Attributes {}], marks = List<Mark>(), edges: Area? = none
+  var open: List<Attributes> = [Attributes {}], marks = List<Mark>(), tracks = List<Track>()
+  var edges: Area? = none, caption: Caption? = none
   for piece in svg.split('<').list()[1..] {
     (tag, content) = piece.cut('>')
     if tag.starts_with("/") {
@@ -67,6 +90,14 @@ pub fn read_map(svg: Str) -> Drawing {
       edges = Area { left, top, right: left + width, bottom: top + height }
     }
 
+    if tag.starts_with("polyline ") {
+      tracks.push(element.numbers("points").chunks(2).map(point => (point[0], point[1])))
+    }
+
+    if tag.contains(`font-size="18"`) {
+      caption = Caption { text: content else "", baseline: element.numbers("y")[0] }
+    }
+
     is_blank = tag.starts_with("text ") and content == ""
     if kind_of(tag) is some(kind) and not is_blank {
       marks.push(read_mark(kind, element, content else ""))
@@ -75,7 +106,12 @@ pub fn read_map(svg: Str) -> Drawing {
     if not tag.ends_with("/") { open.push(element) }
   }
 
-  Drawing { edges: edges else panic("not an SVG"), marks }
+  Drawing {
+    edges: edges else panic("not an SVG"),
+    marks,
+    tracks,
+    caption: caption else panic("there's no caption"),
+  }
 }
 
 fn kind_of(tag: Str) -> Kind? {
@@ -97,6 +133,7 @@ fn width_of(letter: Char) -> F64 {
 }
 
 fn read_mark(kind: Kind, element: Attributes, content: Str) -> Mark {
+  if kind is :pattern { expect content.chars.all(beat => beat is '●' | '○') }
   text = content.replace("●", "*").replace("○", "-").replace("&#39;", "'")
   ink = match kind {
     :tower => tower_area(element)

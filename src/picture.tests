@@ -1,5 +1,5 @@
 import ./light { Sectors }
-import ./map_reader { Drawing, read_map }
+import ./map_reader { Drawing, expect_clear_harbors, read_map }
 import ./samples
 import ./voyage { Watch }
 
@@ -17,23 +17,13 @@ fn voyage_by(midway: Point, end: Point) -> Voyage {
   Voyage { ship, chart_edition: 1, log, end, outcome: :waited_offshore }
 }
 
-// The numbers in each attribute of this name.
-fn numbers_in(svg: Str, attribute: Str) -> List<List<Int>> {
-  svg.split_text(" {attribute}=\"").list()[1..].map(rest => {
-    rest.cut('"').0.replace(",", " ").words().map(word => word.to_int() else panic("not a number"))
-  })
-}
-
 // Whether each track is wholly inside the picture, and above its caption.
 fn shows_all_of(voyages: [Voyage]) -> Bool {
-  image = draw("Night 1", [], voyages, Titles {})
-  [left, top, width, height] = numbers_in(image.text(), "viewBox")[0] else panic("not a box")
-  caption_y = (numbers_in(image.text(), "y").last() else panic("there's no caption"))[0]
-  tracks = numbers_in(image.text(), "points")
-  caption_y < top + height
-    and tracks.size == voyages.size
-    and tracks.all(points => points.chunks(2)
-      .all(at => { left < at[0] < left + width and top < at[1] < caption_y - 18 }))
+  Drawing { edges, tracks, caption, .. } = read_map(draw("Night 1", [], voyages, Titles {}).xml())
+  caption_top = caption.baseline - 18.0
+  caption.baseline < edges.bottom and tracks.size == voyages.size and tracks.all(points => {
+    points.all(((x, y)) => edges.left < x < edges.right and edges.top < y < caption_top)
+  })
 }
 
 test "a ship that was led far out to sea is still in the picture" {
@@ -48,19 +38,6 @@ test "wherever ships go, their whole tracks are in the picture" (trips: List<[Mi
   expect shows_all_of(trips.map(trip => {
     voyage_by(Point { x: trip[0], y: trip[1] }, Point { x: trip[2], y: trip[3] })
   }))
-}
-
-test "every tower's title fits on the map, even if its letters are as wide as they're tall" {
-  (site, letters) = (each(Site.all), each(1..=24))
-  mark = tower_mark(site, "灯".repeat(letters), []).xml()
-  (x, width) = (numbers_in(mark, "x")[0][0], letters * numbers_in(mark, "font-size")[0][0])
-  left = match mark.split('"').get(1) else panic("there's no anchor") {
-    "start" => x
-    "end" => x - width
-    else => x - width / 2
-  }
-
-  expect 0 <= left and left + width <= 1200
 }
 
 type LetterCount = Int where 1 <= it <= 24
@@ -81,6 +58,14 @@ fn map_with(towers: [Lengths], letter: Str, voyages: [Voyage] = []) -> Drawing {
   }
 
   read_map(draw("Night 1", lights, voyages, titles).xml())
+}
+
+test "every tower's title fits on the map, even if its letters are as wide as they're tall" {
+  title = samples.title("灯".repeat(each(1..=24)))
+  titles = Titles { chosen: Map.of(Site.all, site => (site, title)) }
+  shown = read_map(draw("Day 1", [], [], titles).xml()).marks.filter(mark => mark.kind is :title)
+  expect shown.size == 12
+  for mark in shown { expect 0.0 <= mark.area.left and mark.area.right <= 1200.0 }
 }
 
 test "every light's whole pattern is in the clear, for each length of title and pattern" {
@@ -113,13 +98,6 @@ test "any map shows each light's whole pattern, just under its own tower" (
     expect beats.left <= tower.area.left and tower.area.right <= beats.right
     expect 0.0 <= beats.top - tower.area.bottom <= 5.0
   }
-}
-
-// Painting a harbor over a tower's labels would only hide those instead, so nothing may touch one.
-fn expect_clear_harbors(drawing: Drawing) {
-  expect drawing.crowded(:harbor_name) == [] and drawing.crowded(:harbor_mark) == []
-  expect drawing.whole(:harbor_name) == Harbor.all.map(harbor => "{harbor.title}")
-  expect drawing.whole(:harbor_mark).size == Harbor.all.size
 }
 
 test "nothing touches a harbor's name or mark, for each length of title and pattern" {
