@@ -5,37 +5,20 @@ import tasks
 import server/access_test { Customer }
 import server/request_search
 import server/scenarios {
-  Reply, TestClient, anonymous, as_user, checkpoint, count_files_containing, day, kill, run_command,
-  start, start_command, wait,
+  BodyType, Reply, TestClient, anonymous, as_user, checkpoint, count_files_containing, day, kill,
+  run_command, start, start_command, wait,
 }
-import ./map_reader { Drawing, expect_clear_harbors, read_map }
+import ./map_reader { expect_clear_harbors }
 import ./model
+import ./scenes/helpers {
+  adopt, appoint, clean, damaged, fields, go_to_day, hours_left, join, light_up, log_in, map_at,
+  refusal, repair, set_pattern, set_title, shutter, title_of, with_server,
+}
 import ./sites { Site }
-
-fn with_server(scenario: fn()) {
-  scenarios.run(
-    main,
-    settings: ["HARBOR_MASTER=master", "HARBOR_MASTER_PASSWORD=master password"],
-    scenario,
-  )
-}
-
-fn log_in(name: Str) -> TestClient {
-  as_user(name)
-    .with_login(anonymous().post("/login", "name={name}&password={name}+password", :form))
-}
-
-fn sign_up(name: Str) -> TestClient {
-  as_user(name).with_login(anonymous().post("/join", "name={name}&password={name}+password", :form))
-}
-
-fn adopt(client: TestClient, site: Str) -> Reply { client.post("/towers/{site}/keeper", "") }
-
-fn refusal(reply: Reply) -> Text { "{reply.status()} {reply.text_at("error")}" }
 
 test "a supporter adopts one free tower, and still has it after a crash" with scenarios {
   with_server(() => {
-    (ann, bo) = (sign_up("ann"), sign_up("bo"))
+    (ann, bo) = (join("ann").client(), join("bo").client())
     expect adopt(anonymous(), "gull_ness").status() == 401
     expect adopt(ann, "atlantis").status() == 404
     expect adopt(ann, "gull_ness").text_at("keeper") == "ann"
@@ -49,7 +32,7 @@ test "a supporter adopts one free tower, and still has it after a crash" with sc
 
 test "when two supporters adopt the same tower at once, only one gets it" with scenarios {
   with_server(() => {
-    rivals = [sign_up("ann"), sign_up("bo")]
+    rivals = [join("ann").client(), join("bo").client()]
     statuses =
       simulate(only: [], () => tasks.map(rivals, rival => adopt(rival, "st_orrin").status()))
     expect statuses.sorted() == [200, 409]
@@ -58,7 +41,7 @@ test "when two supporters adopt the same tower at once, only one gets it" with s
 
 test "a supporter who adopts two towers at once gets only one" with scenarios {
   with_server(() => {
-    ann = sign_up("ann")
+    ann = join("ann").client()
     wanted: List<Text> = ["st_orrin", "far_ness"]
     statuses = simulate(only: [], () => tasks.map(wanted, site => adopt(ann, site).status()))
     expect statuses.sorted() == [200, 409]
@@ -67,14 +50,14 @@ test "a supporter who adopts two towers at once gets only one" with scenarios {
 
 test "a tower that's adopted as the account is deleted ends up free" with scenarios {
   with_server(() => {
-    ann = sign_up("ann")
+    ann = join("ann").client()
     statuses = simulate(only: [], () => tasks.map_index(2, at => {
       if at == 0 { ann.delete("/me").status() } else { adopt(ann, "st_orrin").status() }
     }))
 
     expect statuses == [204, 200] or statuses == [204, 401]
     wait(1m)
-    expect adopt(sign_up("bo"), "st_orrin").status() == 200
+    expect adopt(join("bo").client(), "st_orrin").status() == 200
   })
 }
 
@@ -84,15 +67,15 @@ test "neither an old token nor a new account of the same name can work on a towe
     expect ann.post("/logout", "").status() == 204
     expect set_pattern(ann, "st_orrin", "*-").status() == 401
 
-    expect log_in("ann").delete("/me").status() == 204
+    expect log_in("ann").client().delete("/me").status() == 204
     wait(1m)
-    expect refusal(set_pattern(sign_up("ann"), "st_orrin", "*-")) == "403 not_your_tower"
+    expect refusal(set_pattern(join("ann").client(), "st_orrin", "*-")) == "403 not_your_tower"
   })
 }
 
 test "a tower goes on shining without a keeper" with scenarios {
   with_server(() => {
-    (ann, master) = (light_up("ann", "st_orrin", "*--"), log_in("master"))
+    (ann, master) = (light_up("ann", "st_orrin", "*--"), log_in("master").client())
     freed = if each(true, false) {
       ann.delete("/me")
     } else {
@@ -111,7 +94,7 @@ test "a tower goes on shining without a keeper" with scenarios {
 
 test "a deleted account's tower is free again" with scenarios {
   with_server(() => {
-    (ann, bo) = (sign_up("ann"), sign_up("bo"))
+    (ann, bo) = (join("ann").client(), join("bo").client())
     expect adopt(ann, "gull_ness").status() == 200
     wait(day)
     expect ann.delete("/me").status() == 403  // An old session needs the password.
@@ -123,21 +106,21 @@ test "a deleted account's tower is free again" with scenarios {
 
 test "a tower is given up only by its keeper or the harbor master" with scenarios {
   with_server(() => {
-    (ann, bo) = (sign_up("ann"), sign_up("bo"))
+    (ann, bo) = (join("ann").client(), join("bo").client())
     expect adopt(ann, "gull_ness").status() == 200
     expect refusal(bo.delete("/towers/gull_ness/keeper")) == "403 not_your_tower"
     expect bo.get("/towers").text_at("towers.0.keeper") == "ann"
 
     expect ann.delete("/towers/gull_ness/keeper").status() == 204
     expect adopt(bo, "gull_ness").status() == 200
-    expect log_in("master").delete("/towers/gull_ness/keeper").status() == 204
+    expect log_in("master").client().delete("/towers/gull_ness/keeper").status() == 204
     expect bo.get("/towers/gull_ness").json_at("keeper") == "null"
   })
 }
 
 test "the only harbor master can't leave" with scenarios {
   with_server(() => {
-    master = log_in("master")
+    master = log_in("master").client()
     expect adopt(master, "st_orrin").status() == 200
     expect refusal(master.delete("/me")) == "409 last_harbor_master"
 
@@ -148,20 +131,14 @@ test "the only harbor master can't leave" with scenarios {
       == "409 taken"
 
     start([])
-    expect log_in("master").post("/nights", "").status() == 201
+    expect log_in("master").client().post("/nights", "").status() == 201
   })
-}
-
-// Restarts the server with a new harbor master, and logs them in.
-fn appoint(name: Str) -> TestClient {
-  start(["HARBOR_MASTER={name}", "HARBOR_MASTER_PASSWORD={name} password"])
-  log_in(name)
 }
 
 test "a harbor master is replaced by appointing another, and deleting the old account"
     with scenarios {
   with_server(() => {
-    master = log_in("master")
+    master = log_in("master").client()
     wait(day)
     expect refusal(master.delete("/me")) == "409 last_harbor_master"
 
@@ -169,7 +146,7 @@ test "a harbor master is replaced by appointing another, and deleting the old ac
     expect warden.delete("/members/master").status() == 403
     expect master.delete("/me").status() == 403  // An old session needs the password.
     expect master.call("DELETE", "/me", `{"password":"a wrong guess"}`).status() == 403
-    expect log_in("master").delete("/me").status() == 204
+    expect log_in("master").client().delete("/me").status() == 204
     expect master.post("/nights", "").status() == 401
     expect refusal(warden.delete("/me")) == "409 last_harbor_master"
   })
@@ -181,7 +158,7 @@ test "whoever leaves at once, a harbor master remains, and nobody else is held b
     names = ["master", "warden", "pilot"][..each(1..=3)]
     masters = names.map(name => appoint(name))
     leaving = each(1..=masters.size)
-    leavers = [sign_up("ann")] + masters[..leaving]
+    leavers = [join("ann").client()] + masters[..leaving]
     replies = simulate(only: [], () => tasks.map(leavers, leaver => leaver.delete("/me")))
 
     expect replies[0].status() == 204
@@ -194,15 +171,13 @@ test "whoever leaves at once, a harbor master remains, and nobody else is held b
   })
 }
 
-fn join_with(name: Str, phrase: Str?) -> Reply {
-  var body = json.object().put("name", name).put("password", "{name} password")
-  if phrase is some(text) { body = body.put("invitation", text) }
-  anonymous().post("/join", body.finish())
-}
-
-fn login_status(name: Str) -> Int {
-  body = json.object().put("name", name).put("password", "{name} password").finish()
-  anonymous().post("/login", body).status()
+test "joining and logging in each take JSON or a form" with scenarios {
+  with_server(() => {
+    body_type = each(BodyType.json, BodyType.form)
+    expect log_in("ann", body_type: body_type).reply.status() == 401
+    expect join("ann", body_type: each(:json, :form)).client().get("/towers").status() == 200
+    expect log_in("ann", body_type: body_type).client().get("/towers").status() == 200
+  })
 }
 
 test "while an invitation is set, it takes exactly that phrase to join" with scenarios {
@@ -218,21 +193,20 @@ test "while an invitation is set, it takes exactly that phrase to join" with sce
       " keep the lamps lit",
       "keep the lamps lit\0",
     ]
-    var replies = wrong.map(phrase => join_with("ann", phrase))
+    var replies = wrong.map(phrase => join("ann", phrase, :json).reply)
     expect replies.all(reply => refusal(reply) == "403 not_invited")
-    expect login_status("ann") == 401
+    expect log_in("ann").reply.status() == 401
 
-    joined = join_with("ann", "keep the lamps lit")
-    expect joined.status() == 200
-      and as_user("ann").with_login(joined).get("/towers").status() == 200
-    (uninvited, taken) = (join_with("ann", none), join_with("ann", "keep the lamps lit"))
+    joined = join("ann", "keep the lamps lit", :json)
+    expect joined.reply.status() == 200 and joined.client().get("/towers").status() == 200
+    (uninvited, taken) =
+      (join("ann", body_type: :json).reply, join("ann", "keep the lamps lit", :json).reply)
     expect refusal(uninvited) == "403 not_invited" and refusal(taken) == "409 taken"
 
-    form =
-      anonymous().post("/join", "name=bo&password=bo+password&invitation=keep+the+lamps+lit", :form)
+    form = join("bo", "keep the lamps lit", :form).reply
     expect form.status() == 200
 
-    replies += [joined, uninvited, taken, form]
+    replies += [joined.reply, uninvited, taken, form]
     expect not replies.any(reply => reply.contains("the lamps"))
     expect since.places_reached("the lamps").is_empty() and count_files_containing("the lamps") == 0
   })
@@ -257,20 +231,21 @@ test "the invitation may change at each start, and those who have joined stay" w
     kill()
     first = start_command("PORT=8090 DATA=data INVITATION='keep the lamps lit'")
     wait(1m)
-    ann = as_user("ann").with_login(join_with("ann", "keep the lamps lit"))
+    ann = join("ann", "keep the lamps lit", :json).client()
     first.signal(:term)
     expect first.wait_for_exit(1m) == 0
 
     second = start_command("PORT=8090 DATA=data INVITATION='a new tide rises'")
     wait(1m)
-    expect ann.get("/towers").status() == 200 and login_status("ann") == 200
-    expect refusal(join_with("bo", "keep the lamps lit")) == "403 not_invited"
-    expect join_with("bo", "a new tide rises").status() == 200
+    expect ann.get("/towers").status() == 200 and log_in("ann").reply.status() == 200
+    expect refusal(join("bo", "keep the lamps lit", :json).reply) == "403 not_invited"
+    expect join("bo", "a new tide rises", :json).reply.status() == 200
     second.signal(:term)
     expect second.wait_for_exit(1m) == 0
 
     start([])
-    expect join_with("cy", none).status() == 200 and join_with("di", "a wrong one").status() == 200
+    expect join("cy", body_type: :json).reply.status() == 200
+      and join("di", "a wrong one", :json).reply.status() == 200
   })
 }
 
@@ -287,23 +262,9 @@ test "with an invitation of under eight characters, the server says so and touch
     expect count_files_containing("") == 0
 
     start(["INVITATION=lanterns"])
-    expect join_with("ann", "lanterns").status() == 200
+    expect join("ann", "lanterns", :json).reply.status() == 200
     expect count_files_containing("") > 0
   })
-}
-
-fn set_pattern(client: TestClient, site: Str, pattern: Str) -> Reply {
-  client.put("/towers/{site}/pattern", json.object().put("pattern", pattern).finish())
-}
-
-// Signs up a keeper, who spends five of the day's hours on a storey, a lamp and a pattern.
-fn light_up(name: Str, site: Str, pattern: Str) -> TestClient {
-  keeper = sign_up(name)
-  expect adopt(keeper, site).status() == 200
-  expect keeper.post("/towers/{site}/storeys", "").status() == 200
-  expect keeper.post("/towers/{site}/lamps", "").status() == 200
-  expect set_pattern(keeper, site, pattern).status() == 200
-  keeper
 }
 
 test "a keeper lights a tower with a day's work, and nobody else can work on it" with scenarios {
@@ -311,8 +272,8 @@ test "a keeper lights a tower with a day's work, and nobody else can work on it"
     ann = light_up("ann", "st_orrin", "-*-**")
     expect refusal(ann.post("/towers/st_orrin/lamps", "")) == "409 not_enough_hours"
     expect set_pattern(ann, "st_orrin", "***").status() == 400
-    expect refusal(set_pattern(sign_up("bo"), "st_orrin", "*-")) == "403 not_your_tower"
-    expect refusal(set_pattern(log_in("master"), "st_orrin", "*-")) == "403 not_your_tower"
+    expect refusal(set_pattern(join("bo").client(), "st_orrin", "*-")) == "403 not_your_tower"
+    expect refusal(set_pattern(log_in("master").client(), "st_orrin", "*-")) == "403 not_your_tower"
 
     tower = ann.get("/towers/st_orrin")
     expect tower.text_at("pattern") == "**-*-" and tower.int_at("range") == 6
@@ -322,7 +283,7 @@ test "a keeper lights a tower with a day's work, and nobody else can work on it"
 
 test "sectors that aren't named are white" with scenarios {
   with_server(() => {
-    ann = sign_up("ann")
+    ann = join("ann").client()
     expect adopt(ann, "far_ness").status() == 200
     expect ann.put("/towers/far_ness/sectors", `{"sw":"blue"}`).status() == 400
     expect ann.put("/towers/far_ness/sectors", `{"s":"green"}`).int_at("hours_left") == 4
@@ -344,15 +305,15 @@ test "a change of keeper brings no more hours" with scenarios {
   with_server(() => {
     ann = light_up("ann", "gull_ness", "*-")
     expect refusal(ann.delete("/towers/gull_ness/keeper")) == "409 worked_today"
-    expect log_in("master").delete("/towers/gull_ness/keeper").status() == 204
-    tower = adopt(sign_up("bo"), "gull_ness")
+    expect log_in("master").client().delete("/towers/gull_ness/keeper").status() == 204
+    tower = adopt(join("bo").client(), "gull_ness")
     expect tower.int_at("hours_left") == 1 and tower.int_at("lamps") == 1
   })
 }
 
 test "jobs that are sent at once can't overspend the day" with scenarios {
   with_server(() => {
-    ann = sign_up("ann")
+    ann = join("ann").client()
     expect adopt(ann, "gull_ness").status() == 200
     statuses = simulate(
       only: [],
@@ -366,20 +327,19 @@ test "jobs that are sent at once can't overspend the day" with scenarios {
 test "a removed member is shut out, and their tower is free at once, just as they left it"
     with scenarios {
   with_server(() => {
-    (ann, bo, master) = (sign_up("ann"), sign_up("bo"), log_in("master"))
-    expect adopt(ann, "st_orrin").status() == 200
-    expect ann.post("/towers/st_orrin/lamps", "").status() == 200
-    expect set_pattern(ann, "st_orrin", "*--").int_at("hours_left") == 3
+    ann = light_up("ann", "st_orrin", "*--", storeys: 0)
+    (bo, master) = (join("bo").client(), log_in("master").client())
+    expect hours_left(ann, "st_orrin") == 3
 
     expect master.delete("/members/ANN").status() == 204
     tower = master.get("/towers/st_orrin")
     expect tower.json_at("keeper") == "null" and tower.int_at("lamps") == 1
     expect tower.text_at("pattern") == "*--" and tower.int_at("hours_left") == 3
-    expect ann.get("/towers").status() == 401 and login_status("ann") == 401
+    expect ann.get("/towers").status() == 401 and log_in("ann").reply.status() == 401
 
     kill()
     start([])
-    expect ann.get("/towers").status() == 401 and login_status("ann") == 401
+    expect ann.get("/towers").status() == 401 and log_in("ann").reply.status() == 401
     expect adopt(bo, "st_orrin").status() == 200
     expect bo.post("/towers/st_orrin/storeys", "").int_at("hours_left") == 1
     expect refusal(bo.post("/towers/st_orrin/lamps", "")) == "409 not_enough_hours"
@@ -388,7 +348,7 @@ test "a removed member is shut out, and their tower is free at once, just as the
 
 test "only the harbor master removes a member, and never a harbor master" with scenarios {
   with_server(() => {
-    (ann, bo, master) = (sign_up("ann"), sign_up("bo"), log_in("master"))
+    (ann, bo, master) = (join("ann").client(), join("bo").client(), log_in("master").client())
     expect adopt(ann, "st_orrin").status() == 200
     for name in ["ann", "nobody", "master", "a%2Fb"] {
       expect [anonymous(), ann, bo].map(caller => caller.delete("/members/{name}").status())
@@ -409,13 +369,13 @@ fn listed_names(master: TestClient) -> List<Text> {
 
 test "only the harbor master lists the members, who needn't keep a tower" with scenarios {
   with_server(() => {
-    (mo, master) = (sign_up("mo"), log_in("master"))
+    (mo, master) = (join("mo").client(), log_in("master").client())
     expect adopt(mo, "st_orrin").status() == 200
     expect set_title(mo, "st_orrin", "Old Meg").status() == 200
     expect mo.delete("/towers/st_orrin/keeper").status() == 204
-    ann = sign_up("ann")
+    ann = join("ann").client()
     expect adopt(ann, "st_orrin").status() == 200
-    zed = sign_up("Zed")
+    zed = join("Zed").client()
 
     expect master.get("/members").body
       == `{"members":[`
@@ -438,9 +398,9 @@ test "names are listed as they were written, by code point, and each one removes
   with_server(() => {
     names: List<Text> = ["Bo@Example.COM", "E\u{301}mile", "a  b", "master", "Ída", "Ｚed", "𠮷田"]
     others = names.filter(name => name != "master")
-    for name in others.reversed() { expect join_with(name, none).status() == 200 }
+    for name in others.reversed() { expect join(name, body_type: :json).reply.status() == 200 }
 
-    master = log_in("master")
+    master = log_in("master").client()
     expect listed_names(master) == names
     for name in others {
       expect master.delete("/members/{name.percent_encode()}").status() == 204
@@ -453,12 +413,12 @@ test "names are listed as they were written, by code point, and each one removes
 test "the list has every harbor master, and a name that's used again brings no tower"
     with scenarios {
   with_server(() => {
-    (warden, ann) = (appoint("warden"), sign_up("ann"))
+    (warden, ann) = (appoint("warden"), join("ann").client())
     expect adopt(warden, "far_ness").status() == 200 and adopt(ann, "st_orrin").status() == 200
     expect ann.delete("/me").status() == 204
     expect listed_names(warden) == ["master", "warden"]
 
-    _ = sign_up("ann")
+    _ = join("ann").client()
     expect warden.get("/members").json_at("members")
       == `[{"name":"ann","harbor_master":false,"tower":null},`
         + `{"name":"master","harbor_master":true,"tower":null},`
@@ -468,7 +428,7 @@ test "the list has every harbor master, and a name that's used again brings no t
 
 test "a list that races a change of keeper never gives one tower to two members" with scenarios {
   with_server(() => {
-    (ann, bo, master) = (sign_up("ann"), sign_up("bo"), log_in("master"))
+    (ann, bo, master) = (join("ann").client(), join("bo").client(), log_in("master").client())
     expect adopt(ann, "st_orrin").status() == 200
     replies = simulate(only: [], () => tasks.map_index(3, at => match at {
       0 => master.get("/members")
@@ -483,11 +443,11 @@ test "a list that races a change of keeper never gives one tower to two members"
 
 test "a removed member's name is free again, and brings no tower with it" with scenarios {
   with_server(() => {
-    master = log_in("master").with_header("idempotency-key", "remove ann")
-    expect adopt(sign_up("ann"), "st_orrin").status() == 200
+    master = log_in("master").client().with_header("idempotency-key", "remove ann")
+    expect adopt(join("ann").client(), "st_orrin").status() == 200
     expect master.delete("/members/ann").status() == 204
 
-    ann = sign_up("ann")
+    ann = join("ann").client()
     expect not ann.get("/towers").contains(`"keeper":"ann"`)
     expect refusal(ann.post("/towers/st_orrin/lamps", "")) == "403 not_your_tower"
     expect adopt(ann, "gull_ness").status() == 200
@@ -503,19 +463,18 @@ test "no choice of name saves a member from removal, by any spelling that logs i
   with_server(() => {
     name = each("ann@example.com", "Émile", "a b", "a%2Fb", "a?b#c", "a\\b", "...")
     spelling = each(name, name.upper_ascii(), name.replace("É", "é"), " {name} ")
-    expect join_with(name, none).status() == 200
-    login = json.object().put("name", spelling).put("password", "{name} password").finish()
-    expect anonymous().post("/login", login).status() == 200
+    expect join(name, body_type: :json).reply.status() == 200
+    expect log_in(spelling, "{name} password", :json).reply.status() == 200
 
-    expect log_in("master").delete("/members/{spelling.percent_encode()}").status() == 204
-    expect login_status(name) == 401
+    expect log_in("master").client().delete("/members/{spelling.percent_encode()}").status() == 204
+    expect log_in(name).reply.status() == 401
   })
 }
 
 test "a removal changes no chart, no past night and no other tower" with scenarios {
   with_server(() => {
     (_, bo) = (light_up("ann", "st_orrin", "*--"), light_up("bo", "far_ness", "**-"))
-    master = log_in("master")
+    master = log_in("master").client()
     expect master.post("/charts", "").status() == 201 and master.post("/nights", "").status() == 201
     paths = ["/charts", "/charts/1", "/nights", "/nights/1", "/towers/far_ness"]
     before = paths.map(path => bo.get(path).body)
@@ -528,14 +487,14 @@ test "a removal changes no chart, no past night and no other tower" with scenari
 
 test "a member who acts as they're removed is left with no tower and no way in" with scenarios {
   with_server(() => {
-    (ann, master) = (sign_up("ann"), log_in("master"))
+    (ann, master) = (join("ann").client(), log_in("master").client())
     replies = simulate(only: [], () => tasks.map_index(3, at => match at {
       0 => {
         expect master.delete("/members/ann").status() == 204
         master.get("/towers/st_orrin")
       }
       1 => adopt(ann, "st_orrin")
-      else => anonymous().post("/login", "name=ann&password=ann+password", :form)
+      else => log_in("ann").reply
     }))
 
     (tower, adoption, login) = (replies[0], replies[1], replies[2])
@@ -548,7 +507,7 @@ test "a member who acts as they're removed is left with no tower and no way in" 
 
 test "whatever fails, a member and their hold on a tower go together" with scenarios {
   with_server(() => {
-    (ann, master) = (light_up("ann", "st_orrin", "*--"), log_in("master"))
+    (ann, master) = (light_up("ann", "st_orrin", "*--"), log_in("master").client())
     removal = simulate(() => master.delete("/members/ann"))
 
     tower = master.get("/towers/st_orrin")
@@ -561,7 +520,7 @@ test "whatever fails, a member and their hold on a tower go together" with scena
 
 test "a chart shows the lights as they were when the harbor master issued it" with scenarios {
   with_server(() => {
-    master = log_in("master")
+    master = log_in("master").client()
     expect refusal(master.post("/charts", "")) == "409 nothing_new"
     ann = light_up("ann", "st_orrin", "*--")
     expect ann.get("/charts").json_at("out_of_date") == `["st_orrin"]`
@@ -583,7 +542,7 @@ test "night falls at midnight or when the harbor master calls it, and brings a n
   with_server(() => {
     ann = light_up("ann", "st_orrin", "*--")
     expect ann.post("/nights", "").status() == 403
-    expect log_in("master").post("/nights", "").int_at("waited_offshore") == 12
+    expect log_in("master").client().post("/nights", "").int_at("waited_offshore") == 12
     expect ann.post("/towers/st_orrin/lamps", "").int_at("hours_left") == 3
 
     wait(14h)  // A scene begins at 09:00.
@@ -615,7 +574,7 @@ test "if the server was down over several midnights, just one night falls" with 
 
 test "a job, a chart and a night that are sent at once happen in some order" with scenarios {
   with_server(() => {
-    (ann, master) = (sign_up("ann"), log_in("master"))
+    (ann, master) = (join("ann").client(), log_in("master").client())
     expect adopt(ann, "st_orrin").status() == 200
     expect set_pattern(ann, "st_orrin", "*-").status() == 200
     calls = [(ann, "/towers/st_orrin/lamps"), (master, "/charts"), (master, "/nights")]
@@ -637,7 +596,7 @@ test "a job, a chart and a night that are sent at once happen in some order" wit
 
 test "whatever fails, a retried job is done once and a retried night falls once" with scenarios {
   with_server(() => {
-    (ann, master) = (sign_up("ann"), log_in("master"))
+    (ann, master) = (join("ann").client(), log_in("master").client())
     expect adopt(ann, "gull_ness").status() == 200
     calls = [
       (ann.with_header("idempotency-key", "lamp"), "/towers/gull_ness/lamps"),
@@ -654,7 +613,7 @@ test "whatever fails, a retried job is done once and a retried night falls once"
 test "a night's report and logbooks can be read, and are the same after later work and a crash"
     with scenarios {
   with_server(() => {
-    (ann, master) = (light_up("ann", "st_orrin", "*--"), log_in("master"))
+    (ann, master) = (light_up("ann", "st_orrin", "*--"), log_in("master").client())
     expect ann.get("/nights/1").status() == 404
     expect master.post("/nights", "").status() == 201
     (night, logbook) = (ann.get("/nights/1"), ann.get("/nights/1/ships/12"))
@@ -676,7 +635,7 @@ test "anyone can see the coast, and a night's map has its lights and ships" with
   with_server(() => {
     expect anonymous().get("/nights/1/map.svg").status() == 404
     _ = light_up("ann", "st_orrin", "*--")
-    expect log_in("master").post("/nights", "").status() == 201
+    expect log_in("master").client().post("/nights", "").status() == 201
 
     coast = anonymous().get("/coast")
     expect coast.int_at("day") == 2 and coast.int_at("map.size") == 30
@@ -692,39 +651,17 @@ data Players { ann: TestClient, bo: TestClient, cy: TestClient, di: TestClient, 
 // Plays into day 2. Ann lights Gull Ness, Bo The Maiden and Cy St Orrin, and all are charted. Di
 // keeps nothing.
 fn play_opening() -> Players {
-  (ann, bo, cy, master) = (sign_up("ann"), sign_up("bo"), sign_up("cy"), log_in("master"))
-  for (keeper, site, lamps, pattern) in [
-    (ann, "gull_ness", 2, "**--"),
-    (bo, "the_maiden", 1, "*--"),
-    (cy, "st_orrin", 1, "***-"),
-  ] {
-    expect adopt(keeper, site).status() == 200
-    for _ in 0..lamps {
-      expect keeper.post("/towers/{site}/lamps", "").status() == 200
-    }
-
-    expect set_pattern(keeper, site, pattern).status() == 200
-  }
-
+  ann = light_up("ann", "gull_ness", "**--", storeys: 0, lamps: 2)
+  bo = light_up("bo", "the_maiden", "*--", storeys: 0)
+  cy = light_up("cy", "st_orrin", "***-", storeys: 0)
+  master = log_in("master").client()
   go_to_day(master, 2)
   for _ in 0..2 {
     expect ann.post("/towers/gull_ness/storeys", "").status() == 200
   }
 
   expect master.post("/charts", "").int_at("edition") == 1
-  Players { ann, bo, cy, di: sign_up("di"), master }
-}
-
-fn go_to_day(master: TestClient, wanted: Int) {
-  for _ in master.get("/coast").int_at("day")..wanted {
-    expect master.post("/nights", "").status() == 201
-  }
-}
-
-// The JSON of each named field of a 200 reply. Spaces separate the names, and the values.
-fn fields(reply: Reply, names: Str) -> Text {
-  expect reply.status() == 200
-  names.words().map(name => reply.json_at(name)).join(" ")
+  Players { ann, bo, cy, di: join("di").client(), master }
 }
 
 test "each night's soot takes a mile off the lamps' reach, down to six" with scenarios {
@@ -754,8 +691,6 @@ test "charts ignore soot" with scenarios {
     expect refusal(master.post("/charts", "")) == "409 nothing_new"
   })
 }
-
-fn clean(client: TestClient, site: Str) -> Reply { client.post("/towers/{site}/cleaning", "") }
 
 test "cleaning takes two hours, and brings the whole light back" with scenarios {
   with_server(() => {
@@ -789,16 +724,12 @@ test "any keeper may clean any tower, with their own tower's hours" with scenari
   })
 }
 
-fn damaged(client: TestClient, night: Int) -> Text {
-  client.get("/nights/{night}").json_at("summary.damaged")
-}
-
 const first_gale = `{"night":10,"sites":["gull_ness","saltby_pier","the_maiden","widows_point"]}`
 const second_gale = `{"night":15,"sites":["kettle_ness","st_orrin","firth_head","cape_sorrow"]}`
 
 test "anyone can read when the next gale comes, which may be tonight" with scenarios {
   with_server(() => {
-    master = log_in("master")
+    master = log_in("master").client()
     for (today, expected) in [(1, first_gale), (10, first_gale), (11, second_gale)] {
       go_to_day(master, today)
       expect anonymous().get("/coast").json_at("next_gale") == expected
@@ -827,16 +758,6 @@ test "a gale sets the damage of the towers that shone, and the old jobs work mea
     expect fields(ann.get("/towers"), "towers.0.damage towers.2.damage") == "10 4"
   })
 }
-
-fn repair(client: TestClient, site: Str, hours: Int) -> Reply {
-  client.post("/towers/{site}/repairs", json.object().put("hours", hours).finish())
-}
-
-fn hours_left(client: TestClient, site: Str) -> Int {
-  client.get("/towers/{site}").int_at("hours_left")
-}
-
-fn shutter(client: TestClient, site: Str) -> Reply { client.post("/towers/{site}/shutters", "") }
 
 // Plays into day 11. Gull Ness shone through the gale, and The Maiden was cleaned and shuttered.
 fn play_first_gale() -> Players {
@@ -984,7 +905,7 @@ test "data from before soot and gales opens with clean, sound towers" with scena
   scenarios.run(main, autostart: false, () => {
     for (name, contents) in old_store { scenarios.write_file("data/{name}", contents) }
     start([])
-    master = log_in("master")
+    master = log_in("master").client()
     coast = master.get("/towers")
     for at in 0..12 {
       expect fields(coast, "towers.{at}.soot towers.{at}.damage towers.{at}.shuttered")
@@ -1002,28 +923,17 @@ test "data from before soot and gales opens with clean, sound towers" with scena
   })
 }
 
-fn set_title(client: TestClient, site: Str, title: Str) -> Reply {
-  client.put("/towers/{site}/title", json.object().put("title", title).finish())
-}
-
-fn title_of(client: TestClient, site: Str) -> Text { client.get("/towers/{site}").text_at("title") }
-
 // On day 1, Ann spends all of her hours on lighting St Orrin, and Bo only adopts The Maiden.
-fn adopt_two_towers() -> (TestClient, TestClient) {
-  (ann, bo) = (sign_up("ann"), sign_up("bo"))
-  expect adopt(ann, "st_orrin").status() == 200 and adopt(bo, "the_maiden").status() == 200
-  for _ in 0..2 {
-    expect ann.post("/towers/st_orrin/lamps", "").status() == 200
-  }
-
-  expect set_pattern(ann, "st_orrin", "**--").int_at("hours_left") == 0
+fn light_one_and_adopt_another() -> (TestClient, TestClient) {
+  (ann, bo) = (light_up("ann", "st_orrin", "**--", storeys: 0, lamps: 2), join("bo").client())
+  expect hours_left(ann, "st_orrin") == 0 and adopt(bo, "the_maiden").status() == 200
   (ann, bo)
 }
 
 test "a keeper names their tower with no hours left, and the title outlasts a crash"
     with scenarios {
   with_server(() => {
-    (ann, _) = adopt_two_towers()
+    (ann, _) = light_one_and_adopt_another()
     before = ann.get("/towers").body
     expect fields(set_title(ann, "st_orrin", "  Old Meg "), "title site range hours_left")
       == `"Old Meg" "st_orrin" 4 0`
@@ -1040,7 +950,7 @@ test "a keeper names their tower with no hours left, and the title outlasts a cr
 
 test "a title that another tower has or began with is refused" with scenarios {
   with_server(() => {
-    (ann, bo) = adopt_two_towers()
+    (ann, bo) = light_one_and_adopt_another()
     expect set_title(ann, "st_orrin", "Old Meg").status() == 200
     for title in ["old MEG", "St Orrin", "far ness", " Old Meg "] {
       expect refusal(set_title(bo, "the_maiden", title)) == "409 title_taken"
@@ -1055,7 +965,7 @@ test "a title that another tower has or began with is refused" with scenarios {
 
 test "a title that's too long, blank or broken is refused, and the old one stays" with scenarios {
   with_server(() => {
-    (ann, _) = adopt_two_towers()
+    (ann, _) = light_one_and_adopt_another()
     expect set_title(ann, "st_orrin", "Síle's Light on the Rock").status() == 200
     for title in ["Síle's Light on the Rocks", "", "   ", "Old\nMeg"] {
       expect set_title(ann, "st_orrin", title).status() == 400
@@ -1071,7 +981,7 @@ test "a title that's too long, blank or broken is refused, and the old one stays
 
 test "a title that's invisible, or hides a character, is bad input from anyone" with scenarios {
   with_server(() => {
-    (ann, bo) = (sign_up("ann"), sign_up("bo"))
+    (ann, bo) = (join("ann").client(), join("bo").client())
     expect adopt(ann, "st_orrin").status() == 200
     for title in ["\u{a0}", "Far Ness\u{200b}", "\u{202e}Meg", "Old\u{2028}Meg"] {
       expect [ann, bo].map(caller => set_title(caller, "st_orrin", title).status()) == [400, 400]
@@ -1086,7 +996,7 @@ test "a title that's invisible, or hides a character, is bad input from anyone" 
 
 test "a map shows a title as it was written, and no title can break its XML" with scenarios {
   with_server(() => {
-    (ann, master) = (adopt_two_towers().0, log_in("master"))
+    (ann, master) = (light_one_and_adopt_another().0, log_in("master").client())
     (title, label) = each(
       ("Meg & <Tom>", ">Meg &amp; &lt;Tom&gt;</text>"),
       ("]]>&amp;", ">]]&gt;&amp;amp;</text>"),
@@ -1103,8 +1013,8 @@ test "a map shows a title as it was written, and no title can break its XML" wit
 
 test "only its keeper names a tower, though bad input is refused first" with scenarios {
   with_server(() => {
-    (_, bo) = adopt_two_towers()
-    for other in [bo, sign_up("di"), log_in("master")] {
+    (_, bo) = light_one_and_adopt_another()
+    for other in [bo, join("di").client(), log_in("master").client()] {
       for site in ["st_orrin", "far_ness"] {
         expect refusal(set_title(other, site, "Old Meg")) == "403 not_your_tower"
       }
@@ -1120,8 +1030,8 @@ test "only its keeper names a tower, though bad input is refused first" with sce
 
 test "a title isn't work, dates no chart, and stays with a tower that's given up" with scenarios {
   with_server(() => {
-    (ann, bo) = adopt_two_towers()
-    (di, master) = (sign_up("di"), log_in("master"))
+    (ann, bo) = light_one_and_adopt_another()
+    (di, master) = (join("di").client(), log_in("master").client())
     expect master.post("/charts", "").int_at("edition") == 1
     expect set_title(ann, "st_orrin", "Old Meg").status() == 200
     expect fields(set_title(bo, "the_maiden", "The Candle"), "hours_left") == "6"
@@ -1138,7 +1048,7 @@ test "a title isn't work, dates no chart, and stays with a tower that's given up
 
 test "a title stays when its keeper leaves, is removed or is relieved" with scenarios {
   with_server(() => {
-    (ann, master) = (adopt_two_towers().0, log_in("master"))
+    (ann, master) = (light_one_and_adopt_another().0, log_in("master").client())
     expect set_title(ann, "st_orrin", "Old Meg").status() == 200
     path = each("/me", "/members/ann", "/towers/st_orrin/keeper")
     caller = if path == "/me" { ann } else { master }
@@ -1150,7 +1060,7 @@ test "a title stays when its keeper leaves, is removed or is relieved" with scen
 
 test "when two keepers send the same title at once, only one gets it" with scenarios {
   with_server(() => {
-    (ann, bo) = adopt_two_towers()
+    (ann, bo) = light_one_and_adopt_another()
     rivals = [(ann, "st_orrin"), (bo, "the_maiden")]
     replies = simulate(only: [], () => {
       tasks.map(rivals, ((keeper, site)) => set_title(keeper, site, "Old Meg"))
@@ -1166,7 +1076,7 @@ test "when two keepers send the same title at once, only one gets it" with scena
 test "later nights' stories and maps have a tower's title, and their fields have its site"
     with scenarios {
   with_server(() => {
-    (ann, master) = (adopt_two_towers().0, log_in("master"))
+    (ann, master) = (light_one_and_adopt_another().0, log_in("master").client())
     expect set_title(ann, "st_orrin", "Old Meg").status() == 200
     go_to_day(master, 31)
 
@@ -1207,8 +1117,8 @@ fn records_through(client: TestClient, last_night: Int) -> List<Text> {
 test "a night keeps the titles that it was reported with, even once another tower has one"
     with scenarios {
   with_server(() => {
-    (ann, bo) = adopt_two_towers()
-    master = log_in("master")
+    (ann, bo) = light_one_and_adopt_another()
+    master = log_in("master").client()
     go_to_day(master, 2)
     for _ in 0..2 {
       expect ann.post("/towers/st_orrin/storeys", "").status() == 200
@@ -1286,8 +1196,6 @@ test "a stored title with an invisible character stays until it's changed, and o
   })
 }
 
-fn map_at(path: Str) -> Drawing { read_map(anonymous().get(path).body) }
-
 test "a short title leaves all of Far Ness's beats on the maps" with scenarios {
   with_server(() => {
     ann = light_up("ann", "far_ness", "***---*---*-")
@@ -1296,7 +1204,7 @@ test "a short title leaves all of Far Ness's beats on the maps" with scenarios {
 
     expect set_pattern(ann, "far_ness", "**---*--").status() == 200
     expect set_title(ann, "far_ness", "Hope").status() == 200
-    go_to_day(log_in("master"), 2)
+    go_to_day(log_in("master").client(), 2)
     for path in ["/coast/map.svg", "/nights/1/map.svg"] {
       expect map_at(path).whole(:pattern) == ["**---*--"]
     }
@@ -1312,7 +1220,7 @@ test "long patterns at The Needle and Tarn Quay leave their harbors clear" with 
     _ = light_up("ann", "the_needle", "***---*---*-")
     bo = light_up("bo", "tarn_quay", "***---*---*-")
     expect set_title(bo, "tarn_quay", "Síle's Light on the Rock").status() == 200
-    go_to_day(log_in("master"), 2)
+    go_to_day(log_in("master").client(), 2)
     for path in ["/coast/map.svg", "/nights/1/map.svg"] {
       drawing = map_at(path)
       expect_clear_harbors(drawing)
@@ -1327,7 +1235,7 @@ test "long patterns at The Needle and Tarn Quay leave their harbors clear" with 
 // A keeper with a lit tower, on a coast that has a chart and a night behind it.
 fn set_up_keeper(name: Str) -> Customer {
   site = if name == access_test.names[0] { "st_orrin" } else { "cape_sorrow" }
-  (keeper, master) = (light_up(name, site, "*--"), log_in("master"))
+  (keeper, master) = (light_up(name, site, "*--"), log_in("master").client())
   expect master.post("/charts", "").status() == 201
   expect master.post("/nights", "").status() == 201
   expect keeper.put("/towers/{site}/sectors", `{"s":"red"}`).status() == 200
@@ -1508,7 +1416,8 @@ test "three weeks of drawn work, charts and nights agree with a plain model" (se
     with scenarios {
   set_time_limit(120s)
   with_server(() => {
-    (master, keepers) = (log_in("master"), ["ann", "bo", "cy", "di"].map(name => sign_up(name)))
+    (master, keepers) =
+      (log_in("master").client(), ["ann", "bo", "cy", "di"].map(name => join(name).client()))
     for at, ruin in ruins { expect adopt(keepers[at], ruin.site).status() == 200 }
 
     var rng = random.new(seed), standing = copy ruins, issue_days = List<Int>()
