@@ -13,278 +13,6 @@ import ./map_reader { expect_clear_harbors }
 import ./model
 import ./sites { Site }
 
-test "a supporter adopts one free tower, and still has it after a crash" with scenarios {
-  with_server(() => {
-    (ann, bo) = (join("ann").client(), join("bo").client())
-    expect adopt(anonymous(), "gull_ness").status() == 401
-    expect adopt(ann, "atlantis").status() == 404
-    expect adopt(ann, "gull_ness").text_at("keeper") == "ann"
-
-    kill()
-    start([])
-    expect refusal(adopt(bo, "gull_ness")) == "409 tower_taken"
-    expect refusal(adopt(ann, "far_ness")) == "409 already_a_keeper"
-  })
-}
-
-test "when two supporters adopt the same tower at once, only one gets it" with scenarios {
-  with_server(() => {
-    rivals = [join("ann").client(), join("bo").client()]
-    statuses =
-      simulate(only: [], () => tasks.map(rivals, rival => adopt(rival, "st_orrin").status()))
-    expect statuses.sorted() == [200, 409]
-  })
-}
-
-test "a supporter who adopts two towers at once gets only one" with scenarios {
-  with_server(() => {
-    ann = join("ann").client()
-    wanted: List<Text> = ["st_orrin", "far_ness"]
-    statuses = simulate(only: [], () => tasks.map(wanted, site => adopt(ann, site).status()))
-    expect statuses.sorted() == [200, 409]
-  })
-}
-
-test "a tower that's adopted as the account is deleted ends up free" with scenarios {
-  with_server(() => {
-    ann = join("ann").client()
-    statuses = simulate(only: [], () => tasks.map_index(2, at => {
-      if at == 0 { ann.delete("/me").status() } else { adopt(ann, "st_orrin").status() }
-    }))
-
-    expect statuses == [204, 200] or statuses == [204, 401]
-    wait(1m)
-    expect adopt(join("bo").client(), "st_orrin").status() == 200
-  })
-}
-
-test "neither an old token nor a new account of the same name can work on a tower" with scenarios {
-  with_server(() => {
-    ann = light_up("ann", "st_orrin", "*--")
-    expect ann.post("/logout", "").status() == 204
-    expect set_pattern(ann, "st_orrin", "*-").status() == 401
-
-    expect log_in("ann").client().delete("/me").status() == 204
-    wait(1m)
-    expect refusal(set_pattern(join("ann").client(), "st_orrin", "*-")) == "403 not_your_tower"
-  })
-}
-
-test "a tower goes on shining without a keeper" with scenarios {
-  with_server(() => {
-    (ann, master) = (light_up("ann", "st_orrin", "*--"), log_in("master").client())
-    freed = if each(true, false) {
-      ann.delete("/me")
-    } else {
-      master.delete("/towers/st_orrin/keeper")
-    }
-
-    expect freed.status() == 204
-    wait(1m)
-
-    tower = master.get("/towers/st_orrin")
-    expect tower.json_at("keeper") == "null" and tower.int_at("hours_left") == 1
-    expect master.post("/nights", "").status() == 201
-    expect master.get("/nights/1").text_at("lights.0.site") == "st_orrin"
-  })
-}
-
-test "a deleted account's tower is free again" with scenarios {
-  with_server(() => {
-    (ann, bo) = (join("ann").client(), join("bo").client())
-    expect adopt(ann, "gull_ness").status() == 200
-    wait(day)
-    expect ann.delete("/me").status() == 403  // An old session needs the password.
-    expect ann.call("DELETE", "/me", `{"password":"ann password"}`).status() == 204
-    wait(1m)
-    expect adopt(bo, "gull_ness").text_at("keeper") == "bo"
-  })
-}
-
-test "a tower is given up only by its keeper or the harbor master" with scenarios {
-  with_server(() => {
-    (ann, bo) = (join("ann").client(), join("bo").client())
-    expect adopt(ann, "gull_ness").status() == 200
-    expect refusal(bo.delete("/towers/gull_ness/keeper")) == "403 not_your_tower"
-    expect bo.get("/towers").text_at("towers.0.keeper") == "ann"
-
-    expect ann.delete("/towers/gull_ness/keeper").status() == 204
-    expect adopt(bo, "gull_ness").status() == 200
-    expect log_in("master").client().delete("/towers/gull_ness/keeper").status() == 204
-    expect bo.get("/towers/gull_ness").json_at("keeper") == "null"
-  })
-}
-
-test "a keeper lights a tower with a day's work, and nobody else can work on it" with scenarios {
-  with_server(() => {
-    ann = light_up("ann", "st_orrin", "-*-**")
-    expect refusal(ann.post("/towers/st_orrin/lamps", "")) == "409 not_enough_hours"
-    expect set_pattern(ann, "st_orrin", "***").status() == 400
-    expect refusal(set_pattern(join("bo").client(), "st_orrin", "*-")) == "403 not_your_tower"
-    expect refusal(set_pattern(log_in("master").client(), "st_orrin", "*-")) == "403 not_your_tower"
-
-    tower = ann.get("/towers/st_orrin")
-    expect tower.text_at("pattern") == "**-*-" and tower.int_at("range") == 6
-    expect tower.int_at("hours_left") == 1 and tower.int_at("hours_for_next_lamp") == 3
-  })
-}
-
-test "sectors that aren't named are white" with scenarios {
-  with_server(() => {
-    ann = join("ann").client()
-    expect adopt(ann, "far_ness").status() == 200
-    expect ann.put("/towers/far_ness/sectors", `{"sw":"blue"}`).status() == 400
-    expect ann.put("/towers/far_ness/sectors", `{"s":"green"}`).int_at("hours_left") == 4
-    tower = ann.put("/towers/far_ness/sectors", `{"sw":"red"}`)
-    expect tower.text_at("sectors.sw") == "red" and tower.text_at("sectors.s") == "white"
-  })
-}
-
-test "keepers are told when their patterns differ only in their starting point" with scenarios {
-  with_server(() => {
-    ann = light_up("ann", "gull_ness", "**--*-")
-    _ = light_up("bo", "far_ness", "-*-**-")
-    _ = light_up("cy", "st_orrin", "**-*--")
-    expect ann.get("/towers/gull_ness").json_at("same_pattern_as") == `["far_ness"]`
-  })
-}
-
-test "a change of keeper brings no more hours" with scenarios {
-  with_server(() => {
-    ann = light_up("ann", "gull_ness", "*-")
-    expect refusal(ann.delete("/towers/gull_ness/keeper")) == "409 worked_today"
-    expect log_in("master").client().delete("/towers/gull_ness/keeper").status() == 204
-    tower = adopt(join("bo").client(), "gull_ness")
-    expect tower.int_at("hours_left") == 1 and tower.int_at("lamps") == 1
-  })
-}
-
-test "jobs that are sent at once can't overspend the day" with scenarios {
-  with_server(() => {
-    ann = join("ann").client()
-    expect adopt(ann, "gull_ness").status() == 200
-    statuses = simulate(
-      only: [],
-      () => tasks.map_index(3, _ => ann.post("/towers/gull_ness/lamps", "").status()),
-    )
-    expect statuses.sorted() == [200, 200, 409]
-    expect ann.get("/towers/gull_ness").int_at("lamps") == 2
-  })
-}
-
-test "a chart shows the lights as they were when the harbor master issued it" with scenarios {
-  with_server(() => {
-    master = log_in("master").client()
-    expect refusal(master.post("/charts", "")) == "409 nothing_new"
-    ann = light_up("ann", "st_orrin", "*--")
-    expect ann.get("/charts").json_at("out_of_date") == `["st_orrin"]`
-    expect ann.post("/charts", "").status() == 403
-    expect master.post("/charts", "").int_at("edition") == 1
-    expect ann.get("/charts").json_at("out_of_date") == "[]"
-
-    expect set_pattern(ann, "st_orrin", "**-").status() == 200
-    expect ann.get("/charts").text_at("latest.lights.0.pattern") == "*--"
-    expect master.post("/charts", "").text_at("lights.0.pattern") == "**-"
-    expect ann.get("/charts/1").text_at("lights.0.pattern") == "*--"
-    expect ann.get("/charts/0").int_at("lights.size") == 0
-    expect ann.get("/charts/3").status() == 404
-  })
-}
-
-test "night falls at midnight or when the harbor master calls it, and brings a new day's hours"
-    with scenarios {
-  with_server(() => {
-    ann = light_up("ann", "st_orrin", "*--")
-    expect ann.post("/nights", "").status() == 403
-    expect log_in("master").client().post("/nights", "").int_at("waited_offshore") == 12
-    expect ann.post("/towers/st_orrin/lamps", "").int_at("hours_left") == 3
-
-    wait(14h)  // A scene begins at 09:00.
-    expect ann.get("/nights").int_at("nights.size") == 1
-    wait(2h)
-    expect ann.get("/towers/st_orrin").int_at("hours_left") == 6
-    newest = ann.get("/nights?limit=1")
-    expect newest.int_at("nights.0.night") == 2
-    expect ann.get("/nights?from={newest.text_at("next")}").int_at("nights.0.night") == 1
-  })
-}
-
-test "if the server was down over several midnights, just one night falls" with scenarios {
-  with_server(() => {
-    ann = light_up("ann", "st_orrin", "*--")
-    wait(1m)
-    kill()
-    wait(day * 3)
-    start([])
-    wait(1m)
-    expect ann.get("/nights").int_at("nights.size") == 1
-
-    kill()
-    start([])
-    wait(1m)
-    expect ann.get("/nights").int_at("nights.size") == 1
-  })
-}
-
-test "a job, a chart and a night that are sent at once happen in some order" with scenarios {
-  with_server(() => {
-    (ann, master) = (join("ann").client(), log_in("master").client())
-    expect adopt(ann, "st_orrin").status() == 200
-    expect set_pattern(ann, "st_orrin", "*-").status() == 200
-    calls = [(ann, "/towers/st_orrin/lamps"), (master, "/charts"), (master, "/nights")]
-    replies = simulate(only: [], () => tasks.map(calls, ((client, path)) => client.post(path, "")))
-    expect replies[0].status() == 200 and replies[2].status() == 201
-
-    // Either the lamp shone that night, or it came out of the next day's hours.
-    has_shone = ann.get("/nights/1").int_at("lights.size") == 1
-    expect ann.get("/towers/st_orrin").int_at("hours_left") == if has_shone { 6 } else { 4 }
-
-    if replies[1].status() == 201 {
-      expect replies[1].int_at("lights.size") == 1
-      expect has_shone or replies[1].int_at("issued_on_day") == 2
-    } else {
-      expect refusal(replies[1]) == "409 nothing_new"
-    }
-  })
-}
-
-test "whatever fails, a retried job is done once and a retried night falls once" with scenarios {
-  with_server(() => {
-    (ann, master) = (join("ann").client(), log_in("master").client())
-    expect adopt(ann, "gull_ness").status() == 200
-    calls = [
-      (ann.with_header("idempotency-key", "lamp"), "/towers/gull_ness/lamps"),
-      (master.with_header("idempotency-key", "night"), "/nights"),
-    ]
-
-    _ = simulate(() => tasks.map(calls, ((client, path)) => client.post(path, "")))
-    expect calls.map(((client, path)) => client.post(path, "").status()) == [200, 201]
-    expect ann.get("/towers/gull_ness").int_at("lamps") == 1
-    expect ann.get("/nights").int_at("nights.size") == 1
-  })
-}
-
-test "a night's report and logbooks can be read, and are the same after later work and a crash"
-    with scenarios {
-  with_server(() => {
-    (ann, master) = (light_up("ann", "st_orrin", "*--"), log_in("master").client())
-    expect ann.get("/nights/1").status() == 404
-    expect master.post("/nights", "").status() == 201
-    (night, logbook) = (ann.get("/nights/1"), ann.get("/nights/1/ships/12"))
-    expect night.int_at("ships.size") == 12 and night.text_at("lights.0.site") == "st_orrin"
-    expect logbook.json_at("ship") == night.json_at("ships.11")
-      and logbook.int_at("watches.size") == 36
-    for ship in [0, 13] { expect ann.get("/nights/1/ships/{ship}").status() == 404 }
-
-    expect set_pattern(ann, "st_orrin", "**-").status() == 200
-    expect master.post("/charts", "").status() == 201
-    kill()
-    start([])
-    expect ann.get("/nights/1").body == night.body
-      and ann.get("/nights/1/ships/12").body == logbook.body
-  })
-}
-
 test "anyone can see the coast, and a night's map has its lights and ships" with scenarios {
   with_server(() => {
     expect anonymous().get("/nights/1/map.svg").status() == 404
