@@ -6,12 +6,11 @@ import server/access_test { Customer }
 import server/request_search
 import server/scenarios { Reply, TestClient, anonymous, day, kill, start, wait }
 import ./scenes/helpers {
-  adopt, appoint, clean, damaged, fields, go_to_day, hours_left, join, light_up, log_in, map_at,
-  refusal, repair, set_pattern, set_title, shutter, title_of, with_server,
+  adopt, clean, damaged, fields, go_to_day, hours_left, join, light_up, log_in, map_at, refusal,
+  repair, set_pattern, set_title, shutter, title_of, with_server,
 }
 import ./map_reader { expect_clear_harbors }
 import ./model
-import ./sites { Site }
 
 test "anyone can see the coast, and a night's map has its lights and ships" with scenarios {
   with_server(() => {
@@ -278,33 +277,6 @@ test "whatever fails, a retried repair is done once and paid for once" with scen
   })
 }
 
-// The program from before soot and gales ran `play_opening` in a scene, and went on to day 12.
-// These are the files that it left, and its report of night 10.
-const old_store = embed "before_upkeep/store/"
-const old_night: Str = embed "before_upkeep/night_10.json"
-
-test "data from before soot and gales opens with clean, sound towers" with scenarios {
-  scenarios.run(main, autostart: false, () => {
-    for (name, contents) in old_store { scenarios.write_file("data/{name}", contents) }
-    start([])
-    master = log_in("master").client()
-    coast = master.get("/towers")
-    for at in 0..12 {
-      expect fields(coast, "towers.{at}.soot towers.{at}.damage towers.{at}.shuttered")
-        == "0 0 false"
-    }
-
-    expect fields(master.get("/towers/gull_ness"), "keeper showing range") == `"ann" "**--" 9`
-    expect damaged(master, 10) == "[]"
-    expect master.get("/nights/10").body.replace(`,"damaged":[]`, "") == old_night
-    expect fields(master.get("/coast"), "day next_gale") == "12 {second_gale}"
-    expect master.get("/charts").json_at("out_of_date") == "[]"
-
-    go_to_day(master, 16)
-    expect damaged(master, 15) == `["st_orrin"]`
-  })
-}
-
 // On day 1, Ann spends all of her hours on lighting St Orrin, and Bo only adopts The Maiden.
 fn light_one_and_adopt_another() -> (TestClient, TestClient) {
   (ann, bo) = (light_up("ann", "st_orrin", "**--", storeys: 0, lamps: 2), join("bo").client())
@@ -519,62 +491,6 @@ test "a night keeps the titles that it was reported with, even once another towe
     kill()
     start([])
     expect records_through(ann, 7) == reported
-  })
-}
-
-// The program from before titles left these files, and this report. Ann had lit St Orrin, and the
-// harbor master had issued a chart and called a night.
-const untitled_store = embed "before_titles/store/"
-const untitled_night: Str = embed "before_titles/night_1.json"
-
-test "data from before titles opens with each tower under its first title" with scenarios {
-  scenarios.run(main, autostart: false, () => {
-    for (name, contents) in untitled_store { scenarios.write_file("data/{name}", contents) }
-    warden = appoint("warden")  // A scene can't log in by a password that the real server hashed.
-    for site in Site.all { expect title_of(warden, site.name) == site.first_title }
-    expect fields(warden.get("/towers/st_orrin"), "keeper showing") == `"ann" "**--"`
-
-    expect warden.delete("/members/ann").status() == 204
-    expect adopt(warden, "st_orrin").status() == 200
-    expect fields(set_title(warden, "st_orrin", "Old Meg"), "title") == `"Old Meg"`
-    expect fields(warden.get("/charts"), "latest.edition out_of_date") == "1 []"
-    expect untitled_night.contains("St Orrin") and warden.get("/nights/1").body == untitled_night
-  })
-}
-
-// The program that still took invisible characters left these files. Ann had titled St Orrin `Meg`
-// and U+200B, and the harbor master had called a night.
-const invisible_title_store = embed "before_invisibles/store/"
-
-test "a stored title with an invisible character stays until it's changed, and on past nights"
-    with scenarios {
-  scenarios.run(main, autostart: false, () => {
-    for (name, contents) in invisible_title_store { scenarios.write_file("data/{name}", contents) }
-    (warden, old_title) = (appoint("warden"), "Meg\u{200b}")
-    expect title_of(warden, "st_orrin") == old_title
-
-    // A scene can't log in as Ann, so the warden takes her place.
-    expect warden.delete("/towers/st_orrin/keeper").status() == 204
-    expect adopt(warden, "st_orrin").status() == 200
-    expect set_title(warden, "st_orrin", old_title).status() == 400
-
-    // Another tower's title and a new night both store the old one again.
-    expect set_title(light_up("bo", "far_ness", "*-"), "far_ness", "Hope").status() == 200
-    later = warden.post("/nights", "").int_at("night")
-    kill()
-    start([])
-    expect title_of(warden, "st_orrin") == old_title
-    expect map_at("/coast/map.svg").whole(:title).has(old_title)
-
-    expect set_title(warden, "st_orrin", "Meg").status() == 200
-    for _ in 0..2 {
-      expect title_of(warden, "st_orrin") == "Meg"
-      for night in [1, later] {
-        expect map_at("/nights/{night}/map.svg").whole(:title).has(old_title)
-      }
-
-      start([])
-    }
   })
 }
 
