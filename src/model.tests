@@ -1,5 +1,5 @@
-// A plain version of the game, written from README.md, that main.tests compares the server with. It
-// imports none of the server's code, so that one slip can't change both.
+// A plain version of the game, written from README.md, that scenes/random_play.tests compares the
+// server with. It imports none of the server's code, so that one slip can't change both.
 
 import json { Json }
 
