@@ -1,7 +1,9 @@
 // A keeper's work on storeys, lamps, the pattern and the sectors.
 import tasks
 import server/scenarios
-import ./helpers { adopt, join, light_up, log_in, refusal, set_pattern, with_server }
+import ./helpers {
+  adopt, fields, go_to_day, join, light_up, log_in, refusal, set_pattern, with_server,
+}
 
 test "a keeper lights a tower with a day's work, and nobody else can work on it" with scenarios {
   with_server(() => {
@@ -14,6 +16,24 @@ test "a keeper lights a tower with a day's work, and nobody else can work on it"
     tower = ann.get("/towers/st_orrin")
     expect tower.text_at("pattern") == "**-*-" and tower.int_at("range") == 6
     expect tower.int_at("hours_left") == 1 and tower.int_at("hours_for_next_lamp") == 3
+  })
+}
+
+test "the fifth lamp is the last, and unchanged sectors take no hours" with scenarios {
+  with_server(() => {
+    (ann, master) = (join("ann").client(), log_in("master").client())
+    expect adopt(ann, "st_orrin").status() == 200
+    for today in [1, 1, 2, 3] {
+      go_to_day(master, today)
+      expect ann.post("/towers/st_orrin/lamps", "").status() == 200
+    }
+
+    go_to_day(master, 4)
+    fifth = ann.post("/towers/st_orrin/lamps", "")
+    expect fields(fifth, "lamps lamp_reach hours_left hours_for_next_lamp") == "5 18 0 null"
+    expect refusal(ann.post("/towers/st_orrin/lamps", "")) == "409 at_the_limit"
+    expect refusal(ann.post("/towers/st_orrin/storeys", "")) == "409 not_enough_hours"
+    expect fields(ann.put("/towers/st_orrin/sectors", `{}`), "hours_left") == "0"
   })
 }
 

@@ -1,7 +1,15 @@
 // Issuing charts, nightfall, and reading about past nights.
 import tasks
-import server/scenarios { day, kill, start, wait }
-import ./helpers { adopt, join, light_up, log_in, refusal, set_pattern, with_server }
+import server/scenarios { Reply, day, kill, start, wait }
+import ./helpers {
+  adopt, fields, go_to_day, join, light_up, log_in, refusal, set_pattern, with_server,
+}
+
+// Expects a page of `GET /nights` to have just the nights from `newest` down to `oldest`.
+fn expect_nights(page: Reply, newest: Int, oldest: Int) {
+  expect page.int_at("nights.size") == newest - oldest + 1
+  for night in oldest..=newest { expect page.int_at("nights.{newest - night}.night") == night }
+}
 
 test "a chart shows the lights as they were when the harbor master issued it" with scenarios {
   with_server(() => {
@@ -113,5 +121,23 @@ test "a night's report and logbooks can be read, and are the same after later wo
     start([])
     expect ann.get("/nights/1").body == night.body
       and ann.get("/nights/1/ships/12").body == logbook.body
+  })
+}
+
+test "nights are listed newest first, twenty to a page unless a limit is given" with scenarios {
+  with_server(() => {
+    master = log_in("master").client()
+    expect fields(master.get("/nights"), "nights next") == "[] null"
+
+    go_to_day(master, 22)
+    first_page = master.get("/nights")
+    expect_nights(first_page, 21, 2)
+    last_page = master.get("/nights?from={first_page.text_at("next")}")
+    expect_nights(last_page, 1, 1)
+    expect last_page.json_at("next") == "null"
+
+    expect_nights(master.get("/nights?from=3"), 21, 2)
+    expect_nights(master.get("/nights?limit=100"), 21, 1)
+    for limit in [0, 101] { expect master.get("/nights?limit={limit}").status() == 400 }
   })
 }

@@ -2,6 +2,16 @@
 import tasks
 import server/scenarios { anonymous, day, start, wait }
 import ./helpers { adopt, appoint, join, log_in, refusal, with_server }
+import ../main
+
+test "a new HARBOR_MASTER_PASSWORD doesn't change the harbor master's password" with scenarios {
+  scenarios.run(main.main, autostart: false, () => {
+    start(["HARBOR_MASTER=master", "HARBOR_MASTER_PASSWORD=fog on the water"])
+    start(["HARBOR_MASTER=master", "HARBOR_MASTER_PASSWORD=a new tide rises"])
+    expect log_in("master", "fog on the water").reply.status() == 200
+    expect log_in("master", "a new tide rises").reply.status() == 401
+  })
+}
 
 test "the only harbor master can't leave" with scenarios {
   with_server(() => {

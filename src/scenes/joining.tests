@@ -1,7 +1,7 @@
 // Joining and logging in, with and without an invitation.
 import server/scenarios {
-  BodyType, anonymous, checkpoint, count_files_containing, kill, run_command, start, start_command,
-  wait,
+  BodyType, anonymous, checkpoint, count_files_containing, day, kill, run_command, start,
+  start_command, wait,
 }
 import ./helpers { join, log_in, refusal, with_server }
 import ../main
@@ -12,6 +12,20 @@ test "joining and logging in each take JSON or a form" with scenarios {
     expect log_in("ann", body_type: body_type).reply.status() == 401
     expect join("ann", body_type: each(:json, :form)).client().get("/towers").status() == 200
     expect log_in("ann", body_type: body_type).client().get("/towers").status() == 200
+  })
+}
+
+test "a token lasts 30 days, even if it's used daily" with scenarios {
+  with_server(() => {
+    ann = join("ann").client()
+    wait(day - 1h)
+    for _ in 0..30 {
+      expect ann.get("/towers").status() == 200
+      wait(day)
+    }
+
+    expect ann.get("/towers").status() == 401
+    expect log_in("ann").client().get("/towers").status() == 200
   })
 }
 

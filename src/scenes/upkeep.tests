@@ -2,8 +2,8 @@
 import tasks
 import server/scenarios { TestClient, anonymous, kill, start, wait }
 import ./helpers {
-  clean, damaged, fields, go_to_day, hours_left, join, light_up, log_in, map_at, refusal, repair,
-  set_pattern, shutter, with_server,
+  adopt, clean, damaged, fields, go_to_day, hours_left, join, light_up, log_in, map_at, refusal,
+  repair, set_pattern, shutter, with_server,
 }
 
 const first_gale = `{"night":10,"sites":["gull_ness","saltby_pier","the_maiden","widows_point"]}`
@@ -163,6 +163,26 @@ test "its keeper may shutter a tower against a gale, and it's dark that night" w
   })
 }
 
+test "a ruin may be shuttered, and stays so until dawn, even if it's lit and freed" with scenarios {
+  with_server(() => {
+    (ann, master) = (join("ann").client(), log_in("master").client())
+    expect adopt(ann, "gull_ness").status() == 200
+    go_to_day(master, 10)
+    expect fields(shutter(ann, "gull_ness"), "hours_left") == "4"
+    expect ann.post("/towers/gull_ness/lamps", "").status() == 200
+    expect fields(set_pattern(ann, "gull_ness", "*--"), "showing") == "null"
+
+    expect master.delete("/towers/gull_ness/keeper").status() == 204
+    expect fields(master.get("/towers/gull_ness"), "shuttered hours_left") == "true 1"
+    expect map_at("/coast/map.svg").caption.text == "Day 10. Towers lit: 0."
+
+    go_to_day(master, 11)
+    expect fields(master.get("/towers/gull_ness"), "shuttered soot damage showing")
+      == `false 0 0 "*--"`
+    expect map_at("/coast/map.svg").caption.text == "Day 11. Towers lit: 1."
+  })
+}
+
 test "shutters that race the night either save the tower, or are refused and cost nothing"
     with scenarios {
   with_server(() => {
@@ -207,6 +227,22 @@ test "a damaged tower shows the reserve light, and ships learn of it from their 
   })
 }
 
+test "the reserve light makes no twins, and leaves a charted `*-` up to date" with scenarios {
+  with_server(() => {
+    _ = light_up("ann", "gull_ness", "-*-*", storeys: 0)
+    _ = light_up("bo", "the_maiden", "*--", storeys: 0)
+    master = log_in("master").client()
+    expect master.post("/charts", "").status() == 201
+
+    go_to_day(master, 11)
+    for site in ["gull_ness", "the_maiden"] {
+      expect fields(master.get("/towers/{site}"), "damage showing same_pattern_as") == `4 "*-" []`
+    }
+
+    expect master.get("/charts").json_at("out_of_date") == `["the_maiden"]`
+  })
+}
+
 test "repairs cost just the hours removed, and the last brings the chosen pattern back"
     with scenarios {
   with_server(() => {
@@ -225,6 +261,18 @@ test "repairs cost just the hours removed, and the last brings the chosen patter
     expect refusal(repair(ann, "gull_ness", 1)) == "409 nothing_to_do"
     expect ann.get("/charts").json_at("out_of_date") == `["gull_ness"]`
     expect damaged(ann, 10) == `["gull_ness"]`
+  })
+}
+
+test "repairs are refused for bad input, then for keeping no tower, then for lack of need"
+    with scenarios {
+  with_server(() => {
+    di = join("di").client()
+    expect repair(di, "st_orrin", 7).status() == 400
+    expect refusal(repair(di, "st_orrin", 1)) == "403 not_a_keeper"
+    expect adopt(di, "far_ness").status() == 200
+    expect refusal(repair(di, "st_orrin", 1)) == "409 nothing_to_do"
+    expect di.delete("/towers/far_ness/keeper").status() == 204  // A refusal isn't work.
   })
 }
 
