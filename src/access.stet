@@ -3,7 +3,7 @@
 import error
 import server/members { Member, Members }
 import server/saved_state { Tx }
-import ./restoration { hours_per_day }
+import ./hours { hours_per_day }
 import ./sites { Site }
 import ./state { count_harbor_masters, harbor_master_role, State, Tower }
 

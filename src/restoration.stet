@@ -1,17 +1,16 @@
 // The work of restoring a tower: what each job costs, and what light comes of it.
 
+import ./hours { Hours, spend }
 import ./light { Light, Sectors }
 import ./pattern { Pattern }
 import ./sites { Site }
 import ./upkeep { Condition, Soot }
 
-pub const hours_per_day = 6
 pub const max_level = 5
 const pattern_hours = 1
 const sectors_hours = 2
 const least_reach = 6  // in miles, however much soot there is
 
-pub type Hours = Int where 0 <= it <= hours_per_day
 pub type Level = Int where 0 <= it <= max_level
 
 // What has been built. A ruin has the defaults.
@@ -23,12 +22,9 @@ pub data Works {
 }
 
 pub type Job = add_storey | add_lamp | set_pattern(Pattern) | set_sectors(Sectors)
-pub type Refusal = at_the_limit | nothing_to_do | no_gale | not_enough_hours(needed: Int, left: Int)
 
-pub fn spend(edit hours_left: Hours, needed: Int) {
-  if needed > hours_left { fail Refusal.not_enough_hours(needed, hours_left) }
-  hours_left -= needed
-}
+// The tower has no room for another storey or lamp.
+pub data AtTheLimit {}
 
 // The hours that one more storey or lamp takes, or none if there's no room for it.
 pub fn hours_to_raise(level: Level) -> Int? {
@@ -55,7 +51,7 @@ pub fn Works.carry_out(edit self, job: Job, edit hours_left: Hours) {
     == ((old self).with_job_done(job) is some(done)
       and hours_between(old self, done) <= old hours_left)
 
-  needed = @hours_for(job) else fail Refusal.at_the_limit
+  needed = @hours_for(job) else fail AtTheLimit {}
   spend(edit hours_left, needed)
   match job {
     :add_storey => @storeys += 1
@@ -75,7 +71,8 @@ spec fn Works.with_job_done(self, job: Job) -> Works? {
 }
 
 // The work that it takes to turn one tower into another. The store's rules judge each change by
-// this, so it looks at what was built, and not at which job was asked for.
+// this, so it looks at what was built, and not at which job was asked for. Its prices are
+// written out on purpose: if it shared them with `hours_for`, one slip would change both.
 pub fn hours_between(before: Works, after: Works) -> Int {
   hours_to_build(after.storeys)
     - hours_to_build(before.storeys)

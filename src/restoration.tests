@@ -1,14 +1,13 @@
+import ./hours { NotEnoughHours }
 import ./samples
 
 test "a job is refused when the day's hours or the room run out" {
   var works = Works { storeys: 4, lamps: 5 }, hours: Hours = 6
-  expect works.carry_out(:add_lamp, edit hours) fails :at_the_limit
+  expect works.carry_out(:add_lamp, edit hours) fails AtTheLimit {}
   works.carry_out(:add_storey, edit hours)
   expect works.storeys == 5 and hours == 0
-  expect works.carry_out(:set_pattern(samples.pattern("*-")), edit hours) fails :not_enough_hours(
-    1,
-    0,
-  )
+  job = Job.set_pattern(samples.pattern("*-"))
+  expect works.carry_out(job, edit hours) fails NotEnoughHours { needed: 1, left: 0 }
 }
 
 test "the same pattern from another starting point takes no work" {

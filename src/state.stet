@@ -4,12 +4,13 @@ import server/saved_state { Tx }
 import server/store
 import ./chart { Chart }
 import ./gale
+import ./hours { Hours, hours_per_day }
 import ./light { Light }
 import ./night { Night, simulate_night }
-import ./restoration { Hours, hours_between, hours_per_day, Works }
+import ./restoration { hours_between, Level, Works }
 import ./sites { Site }
 import ./title { Titles }
-import ./upkeep { Condition, gale_damage, max_soot }
+import ./upkeep { Condition, max_soot }
 
 pub const harbor_master_role = 1
 
@@ -57,6 +58,8 @@ fn Tower.at_dawn(take self, is_struck: Bool) -> Tower {
 
   Tower { ..self, hours_left: hours_per_day, condition }
 }
+
+fn gale_damage(storeys: Level) -> Size { 4 + 2 * storeys }
 
 pub data TowerIndexes { keeper: store.Index<Text> }
 

@@ -5,14 +5,15 @@ import server/http { Request, Response, SignedIn }
 import server/verbs { Verbs }
 import ./access
 import ./gale
+import ./hours { Hours, NotEnoughHours }
 import ./light { Sectors }
 import ./pattern { Pattern }
 import ./point { Point }
-import ./restoration { Hours, hours_to_raise, Job, Refusal }
+import ./restoration { AtTheLimit, hours_to_raise, Job }
 import ./sites { Site }
 import ./state { database, Keeper, State, Tower }
 import ./title { Title }
-import ./upkeep { Chore, RepairHours }
+import ./upkeep { Chore, NotNeeded, RepairHours }
 
 pub fn add_routes(edit router: http.Router<Text>) {
   router.read("GET /towers", list)
@@ -150,7 +151,7 @@ fn set_sectors(caller: SignedIn<Text>, request: Request, site: Site, sectors: Se
 fn work(caller: SignedIn<Text>, request: Request, site: Site, job: Job) -> Response {
   database.write(request, caller, (state, tx) => {
     var tower = access.own_tower(state, tx, site)
-    tower.works.carry_out(job, edit tower.hours_left) catch refusal { fail conflict(refusal) }
+    conflict_if_refused(() => tower.works.carry_out(job, edit tower.hours_left))
     state.towers.put(site.name, tower)
     http.json_of(200, tower_reply(state, site))
   })
@@ -159,13 +160,8 @@ fn work(caller: SignedIn<Text>, request: Request, site: Site, job: Job) -> Respo
 fn close_shutters(caller: SignedIn<Text>, request: Request, site: Site) -> Response {
   database.write(request, caller, (state, tx) => {
     var tower = access.own_tower(state, tx, site)
-    tower.condition.close_shutters(
-      gale.strikes(state.day, site),
-      edit tower.hours_left,
-    ) catch refusal {
-      fail conflict(refusal)
-    }
-
+    is_struck = gale.strikes(state.day, site)
+    conflict_if_refused(() => tower.condition.close_shutters(is_struck, edit tower.hours_left))
     state.towers.put(site.name, tower)
     http.json_of(200, tower_reply(state, site))
   })
@@ -185,7 +181,7 @@ fn help(caller: SignedIn<Text>, request: Request, site: Site, chore: Chore) -> R
   database.write(request, caller, (state, tx) => {
     own_site = access.helpers_site(state, tx)
     var tower = state.tower(site), hours_left: Hours = state.tower(own_site).hours_left
-    tower.condition.carry_out(chore, edit hours_left) catch refusal { fail conflict(refusal) }
+    conflict_if_refused(() => tower.condition.carry_out(chore, edit hours_left))
     state.towers.put(site.name, tower)
 
     // The helper's tower is read again, since it may be the one that was just saved.
@@ -194,12 +190,18 @@ fn help(caller: SignedIn<Text>, request: Request, site: Site, chore: Chore) -> R
   })
 }
 
-fn conflict(refusal: Refusal) -> error.Error {
-  match refusal {
-    :at_the_limit => error.conflict("The tower has no room for another.", code: "at_the_limit")
-    :nothing_to_do => error.conflict("The tower doesn't need that.", code: "nothing_to_do")
-    :no_gale => error.conflict("No gale strikes this tower tonight.", code: "no_gale")
-    :not_enough_hours(needed, left) =>
-      error.conflict("Hours needed: {needed}. Hours left today: {left}.", code: "not_enough_hours")
+// Does a job, and turns each way that it can be refused into a 409.
+fn conflict_if_refused(do_job: fn() fails AtTheLimit | NotNeeded | NotEnoughHours) {
+  do_job() catch refusal {
+    fail match refusal {
+      AtTheLimit {} => error.conflict("The tower has no room for another.", code: "at_the_limit")
+      NotNeeded.nothing_to_do =>
+        error.conflict("The tower doesn't need that.", code: "nothing_to_do")
+      NotNeeded.no_gale => error.conflict("No gale strikes this tower tonight.", code: "no_gale")
+      NotEnoughHours { needed, left } => error.conflict(
+        "Hours needed: {needed}. Hours left today: {left}.",
+        code: "not_enough_hours",
+      )
+    }
   }
 }

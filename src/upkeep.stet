@@ -1,7 +1,7 @@
 // The wear on a tower, and the work of keeping it up. This is kept apart from the tower's works, so
 // that neither can change what was built.
 
-import ./restoration { Hours, hours_per_day, Level, Refusal, spend }
+import ./hours { Hours, hours_per_day, spend }
 
 pub const max_soot = 8
 const cleaning_hours = 2
@@ -16,12 +16,13 @@ pub data Condition {
   is_shuttered: Bool = false,  // until dawn
 }
 
-pub fn gale_damage(storeys: Level) -> Size { 4 + 2 * storeys }
-
 pub type RepairHours = Int where 1 <= it <= hours_per_day
 
 // Work that any keeper may do on any tower.
 pub type Chore = clean | repair(RepairHours)
+
+// Why a tower doesn't need the upkeep that was asked for.
+pub type NotNeeded = nothing_to_do | no_gale
 
 pub fn Condition.carry_out(edit self, chore: Chore, edit hours_left: Hours) {
   claim if fails { self == old self and hours_left == old hours_left }
@@ -36,12 +37,12 @@ pub fn Condition.carry_out(edit self, chore: Chore, edit hours_left: Hours) {
 
   match chore {
     :clean => {
-      if @soot == 0 { fail Refusal.nothing_to_do }
+      if @soot == 0 { fail NotNeeded.nothing_to_do }
       spend(edit hours_left, cleaning_hours)
       @soot = 0
     }
     :repair(offered) => {
-      if @damage == 0 { fail Refusal.nothing_to_do }
+      if @damage == 0 { fail NotNeeded.nothing_to_do }
       hours = min(offered, @damage)
       spend(edit hours_left, hours)
       @damage -= hours
@@ -61,7 +62,7 @@ pub fn Condition.close_shutters(edit self, is_struck_tonight: Bool, edit hours_l
   claim old hours_left - hours_left == (old self).hours_of_upkeep() - @hours_of_upkeep()
   claim succeeds == (is_struck_tonight and (old @is_shuttered or old hours_left >= 2))
 
-  if not is_struck_tonight { fail Refusal.no_gale }
+  if not is_struck_tonight { fail NotNeeded.no_gale }
   if @is_shuttered { return }
   spend(edit hours_left, shutters_hours)
   @is_shuttered = true
@@ -69,7 +70,8 @@ pub fn Condition.close_shutters(edit self, is_struck_tonight: Bool, edit hours_l
 
 // The hours that it would take to clean and repair a tower, less those spent on its shutters. The
 // store's rules judge each change by how far this falls, and not by which job was asked for. It has
-// to be 0 for a ruin, which has no row to count.
+// to be 0 for a ruin, which has no row to count. Its prices are written out on purpose: if it
+// shared `cleaning_hours` and `shutters_hours` with the jobs, one slip would change both.
 pub fn Condition.hours_of_upkeep(self) -> Int {
   @damage + (if @soot > 0 { 2 } else { 0 }) - (if @is_shuttered { 2 } else { 0 })
 }
