@@ -5,7 +5,8 @@ import server/members { Member, Members }
 import server/saved_state { Tx }
 import ./hours { hours_per_day }
 import ./sites { Site }
-import ./state { count_harbor_masters, harbor_master_role, State, Tower }
+import ./state { count_harbor_masters, harbor_master_role, State }
+import ./tower { Tower }
 
 pub fn tower_to_adopt(state: State, tx: Tx, site: Site) -> Tower {
   tower = state.tower(site)

@@ -100,7 +100,7 @@ pub fn Works.lamp_reach(self, soot: Soot) -> Int {
 }
 
 // A tower is lit once it has a lamp and a pattern, unless it's shuttered.
-pub fn Works.light(self, site: Site, condition: Condition = Condition {}) -> Light? {
+pub fn Works.light(self, site: Site, condition: Condition) -> Light? {
   claim every light: Light {
     (result == some(light)) == (light.site == site and @earns(light, condition))
   }
@@ -134,7 +134,7 @@ pub spec fn Works.earns(self, light: Light, condition: Condition) -> Bool {
 // chart.
 pub proof fn wear_only_dims(works: Works, site: Site, condition: Condition) {
   require not condition.is_shuttered
-  claim match (works.light(site), works.light(site, condition)) {
+  claim match (works.light(site, Condition {}), works.light(site, condition)) {
     (some(built), some(worn)) => worn.sectors == built.sectors
       and min(built.range, 6) <= worn.range <= built.range
       and min(built.colored_range, 4) <= worn.colored_range <= built.colored_range

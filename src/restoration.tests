@@ -16,12 +16,12 @@ test "the same pattern from another starting point takes no work" {
 }
 
 test "a tower is dark without both a lamp and a pattern" {
-  expect Works { storeys: 5, lamps: 5 }.light(:st_orrin) is none
-  expect Works { storeys: 5, pattern: samples.pattern("*-") }.light(:st_orrin) is none
+  expect Works { storeys: 5, lamps: 5 }.light(:st_orrin, Condition {}) is none
+  expect Works { storeys: 5, pattern: samples.pattern("*-") }.light(:st_orrin, Condition {}) is none
 }
 
 fn ranges(site: Site, storeys: Level, lamps: Level) -> (Int, Int)? {
-  light = try Works { storeys, lamps, pattern: samples.pattern("*-") }.light(site)
+  light = try Works { storeys, lamps, pattern: samples.pattern("*-") }.light(site, Condition {})
   (light.range, light.colored_range)
 }
 

@@ -4,62 +4,15 @@ import server/saved_state { Tx }
 import server/store
 import ./chart { Chart }
 import ./gale
-import ./hours { Hours, hours_per_day }
 import ./light { Light }
 import ./night { Night, simulate_night }
-import ./restoration { hours_between, Level, Works }
+import ./restoration { hours_between }
 import ./sites { Site }
 import ./title { Titles }
-import ./upkeep { Condition, max_soot }
+import ./tower { Tower }
+import ./upkeep { Condition }
 
 pub const harbor_master_role = 1
-
-pub data Keeper { id: Text, name: Text }
-
-// The day's hours belong to the tower, so a change of keeper doesn't bring more of them.
-pub data Tower {
-  keeper: Keeper? = none,
-  works: Works = Works {},
-  hours_left: Hours = hours_per_day,
-  condition: Condition = Condition {},
-}
-
-pub fn Tower.is_kept_by(self, member_id: Str) -> Bool {
-  @keeper is some(keeper) and keeper.id == member_id
-}
-
-fn Tower.light(self, site: Site) -> Light? { @works.light(site, @condition) }
-
-// A chart lists a light as if it were clean and open, but does show damage.
-fn Tower.light_to_chart(self, site: Site) -> Light? {
-  @works.light(site, Condition { damage: @condition.damage })
-}
-
-fn Tower.shines(self) -> Bool {
-  claim every site: Site { result == (@light(site) is not none) }
-
-  @works.lamps > 0 and @works.pattern is not none and not @condition.is_shuttered
-}
-
-// The tower as it will be after tonight, with the night's wear and a new day's hours.
-fn Tower.at_dawn(take self, is_struck: Bool) -> Tower {
-  claim result.keeper == @keeper and result.works == @works and result.hours_left == 6
-  claim result.condition.soot
-    == @condition.soot + if @shines() and @condition.soot < 8 { 1 } else { 0 }
-  claim result.condition.damage
-    == if @shines() and is_struck { 4 + 2 * @works.storeys } else { @condition.damage }
-  claim not result.condition.is_shuttered
-
-  var condition = Condition { ..@condition, is_shuttered: false }
-  if @shines() {
-    condition.soot = min(condition.soot + 1, max_soot)
-    if is_struck { condition.damage = gale_damage(@works.storeys) }
-  }
-
-  Tower { ..self, hours_left: hours_per_day, condition }
-}
-
-fn gale_damage(storeys: Level) -> Size { 4 + 2 * storeys }
 
 pub data TowerIndexes { keeper: store.Index<Text> }
 

@@ -1,8 +1,11 @@
 // These tests break each rule in `State.rules` on purpose. The routes never do, so nothing else
 // would notice if a rule were weakened or removed.
 
+import ./hours { Hours }
 import ./light { Sectors }
+import ./restoration { Works }
 import ./samples
+import ./tower { Keeper }
 
 fn kept_by(id: Str) -> Tower { Tower { keeper: Keeper { id, name: id } } }
 

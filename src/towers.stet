@@ -11,8 +11,9 @@ import ./pattern { Pattern }
 import ./point { Point }
 import ./restoration { AtTheLimit, hours_to_raise, Job }
 import ./sites { Site }
-import ./state { database, Keeper, State, Tower }
+import ./state { database, State }
 import ./title { Title }
+import ./tower { Keeper, Tower }
 import ./upkeep { Chore, NotNeeded, RepairHours }
 
 pub fn add_routes(edit router: http.Router<Text>) {
@@ -56,8 +57,9 @@ data TowerReply {
 TowerReply is Json { writes_null = true }
 
 fn tower_reply(state: State, site: Site) -> TowerReply {
-  Tower { keeper, works, hours_left, condition } = state.tower(site)
-  light = works.light(site, condition)
+  tower = state.tower(site)
+  Tower { keeper, works, hours_left, condition } = tower
+  light = tower.light(site)
   TowerReply {
     site,
     title: state.titles.of(site),

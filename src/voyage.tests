@@ -1,12 +1,13 @@
 import ./pattern { write_beats }
 import ./restoration { Level, Works }
 import ./samples
+import ./upkeep { Condition }
 
 // Lights every tower, taking the patterns in turn from west to east.
 fn lit_coast(level: Level, patterns: [Text]) -> List<Light> {
   Site.all.filter_map(site => {
     pattern = samples.pattern(patterns[Int(site) % patterns.size])
-    Works { storeys: level, lamps: level, pattern }.light(site)
+    Works { storeys: level, lamps: level, pattern }.light(site, Condition {})
   })
 }
 
@@ -58,7 +59,10 @@ data Plan { storeys: Level, lamps: Level, pattern: PatternNumber, sectors: light
 fn lights_of(plans: [Plan; 12]) -> List<Light> {
   Site.all.filter_map(site => {
     Plan { storeys, lamps, pattern, sectors } = plans[Int(site)]
-    Works { storeys, lamps, pattern: samples.pattern(varied[pattern]), sectors }.light(site)
+    Works { storeys, lamps, pattern: samples.pattern(varied[pattern]), sectors }.light(
+      site,
+      Condition {},
+    )
   })
 }
 
