@@ -4,8 +4,9 @@ import error
 import server/members { Member, Members }
 import server/saved_state { Tx }
 import ./hours { hours_per_day }
+import ./roles { count_harbor_masters, is_harbor_master }
 import ./sites { Site }
-import ./state { count_harbor_masters, harbor_master_role, State }
+import ./state { State }
 import ./tower { Tower }
 
 pub fn tower_to_adopt(state: State, tx: Tx, site: Site) -> Tower {
@@ -14,7 +15,7 @@ pub fn tower_to_adopt(state: State, tx: Tx, site: Site) -> Tower {
     fail error.conflict("This tower already has a keeper.", code: "tower_taken")
   }
 
-  if state.towers.count_by(it => it.keeper, tx.user_id) > 0 {
+  if state.site_kept_by(tx.user_id) is not none {
     fail error.conflict("You already keep a tower.", code: "already_a_keeper")
   }
 
@@ -32,7 +33,7 @@ pub fn own_tower(state: State, tx: Tx, site: Site) -> Tower {
 
 // Any keeper may help at any tower. Returns the site of their own, whose hours pay for it.
 pub fn helpers_site(state: State, tx: Tx) -> Site {
-  Site.all.first_where(site => state.tower(site).is_kept_by(tx.user_id)) else fail error.new(
+  state.site_kept_by(tx.user_id) else fail error.new(
     403,
     "Adopt a tower first, since help takes its hours.",
     code: "not_a_keeper",
@@ -41,7 +42,7 @@ pub fn helpers_site(state: State, tx: Tx) -> Site {
 
 // The harbor master may relieve any keeper, so that an absent one doesn't hold a tower for ever.
 pub fn tower_to_release(state: State, tx: Tx, site: Site) -> Tower {
-  if tx.role >= harbor_master_role { return state.tower(site) }
+  if is_harbor_master(tx.role) { return state.tower(site) }
   tower = own_tower(state, tx, site)
 
   // Otherwise one supporter could spend the day's hours of every free tower in turn.
@@ -56,17 +57,17 @@ pub fn tower_to_release(state: State, tx: Tx, site: Site) -> Tower {
 }
 
 pub fn check_may_leave(everyone: Members, role: Int) {
-  if role >= harbor_master_role and count_harbor_masters(everyone) <= 1 {
+  if is_harbor_master(role) and count_harbor_masters(everyone) <= 1 {
     fail error.conflict("The coast needs another harbor master first.", code: "last_harbor_master")
   }
 }
 
 pub fn member_to_remove(tx: Tx, name: Str) -> Member {
-  if tx.role < harbor_master_role { fail error.forbidden() }
+  if not is_harbor_master(tx.role) { fail error.forbidden() }
 
   // `by_name` would miss anyone whose name is an email address, since none is confirmed here.
   member = error.found(tx.members.any_by_name(name))
-  if member.role >= harbor_master_role {
+  if is_harbor_master(member.role) {
     fail error.new(403, "A harbor master can only leave, and can't be removed.", code: "outranked")
   }
 

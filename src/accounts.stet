@@ -8,7 +8,9 @@ import server/members
 import server/verbs { Verbs }
 import ./access
 import ./invitation { Invitation }
-import ./state { database, harbor_master_role }
+import ./roles { is_harbor_master }
+import ./sites { Site }
+import ./state { database }
 
 pub fn add_routes(edit router: http.Router<Text>) {
   claim before http.Router.adds(_, route, _) {
@@ -71,7 +73,7 @@ fn leave(caller: SignedIn<Text>, request: Request) -> Response {
   })
 }
 
-data MemberReply { name: Text, harbor_master: Bool, tower: Text? }
+data MemberReply { name: Text, harbor_master: Bool, tower: Site? }
 MemberReply is Json { writes_null = true }
 
 data MembersReply is Json { members: List<MemberReply> }
@@ -81,8 +83,8 @@ fn list(_: Staff<Text>, request: Request) -> MembersReply {
   database.read(request, state => {
     var listed = everyone.list().items.map(member => MemberReply {
       name: member.name,
-      harbor_master: member.role >= harbor_master_role,
-      tower: state.towers.find(it => it.keeper, member.id).map(((site_name, _)) => site_name),
+      harbor_master: is_harbor_master(member.role),
+      tower: state.site_kept_by(member.id),
     })
 
     // Texts compare by their UTF-8 bytes, which is the order of their code points.

@@ -15,7 +15,8 @@ import ./charts
 import ./invitation
 import ./maps
 import ./nights
-import ./state { database, harbor_master_role }
+import ./roles { harbor_master_role }
+import ./state { database }
 import ./towers
 
 // So there's no way to sign up that goes round the invitation.

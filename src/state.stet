@@ -1,5 +1,4 @@
 // The stored data, and the rules that every change to it has to pass.
-import server/members { Members }
 import server/saved_state { Tx }
 import server/store
 import ./chart { Chart }
@@ -7,12 +6,11 @@ import ./gale
 import ./light { Light }
 import ./night { Night, simulate_night }
 import ./restoration { hours_between }
+import ./roles { count_harbor_masters, is_harbor_master }
 import ./sites { Site }
 import ./title { Titles }
 import ./tower { Tower }
 import ./upkeep { Condition }
-
-pub const harbor_master_role = 1
 
 pub data TowerIndexes { keeper: store.Index<Text> }
 
@@ -38,6 +36,11 @@ pub State is store.Tables
 pub const database = saved_state.Database<State>.new()
 
 pub fn State.tower(self, site: Site) -> Tower { @towers.get(site.name) else Tower {} }
+
+pub fn State.site_kept_by(self, member_id: Str) -> Site? {
+  (name, _) = try @towers.find(it => it.keeper, member_id)
+  Site.from_name(name) else panic("a tower is stored under its site's name")
+}
 
 // What really shines tonight.
 pub fn State.lights(self) -> List<Light> {
@@ -158,12 +161,8 @@ pub fn State.remove_member(edit self, member_id: Str) {
 
   // A new table won't compile until it's listed here.
   State { towers: _, charts: _, titles: _, nights: _, day: _ } = self
-  (name, tower) = @towers.find(it => it.keeper, member_id) else return
-  @towers.put(name, Tower { ..tower, keeper: none })
-}
-
-pub fn count_harbor_masters(everyone: Members) -> Int {
-  everyone.list().items.count(member => member.role >= harbor_master_role)
+  site = @site_kept_by(member_id) else return
+  @towers.put(site.name, Tower { ..@tower(site), keeper: none })
 }
 
 // Whether `holds` is true of each tower that changed, given as it was and as it is.
@@ -186,11 +185,9 @@ pub State is saved_state.Stored {
     // A new table won't compile until it's listed here.
     State { towers, charts, titles, nights, day } = after
 
-    is_harbor_master = tx.role >= harbor_master_role
-
     fair_handover = all_tower_changes(before, after, (was, now) => {
       is_adopted = was.keeper is none and now.is_kept_by(tx.user_id)
-      is_given_up = now.keeper is none and (was.is_kept_by(tx.user_id) or is_harbor_master)
+      is_given_up = now.keeper is none and (was.is_kept_by(tx.user_id) or is_harbor_master(tx.role))
       now.keeper == was.keeper or is_adopted or is_given_up
     })
 
@@ -283,7 +280,7 @@ pub State is saved_state.Stored {
     issued_today = charts.all_new_values(
       before.charts,
       issued => issued.issued_on_day,
-      issued_on => is_harbor_master and issued_on == day,
+      issued_on => is_harbor_master(tx.role) and issued_on == day,
     )
     kept_issued_today =
       tx.keeps_rule("only the harbor master issues a chart, and never backdates it", issued_today)
@@ -336,7 +333,7 @@ pub State is saved_state.Stored {
     is_still_here = tx.members.get(tx.user_id)?.role == tx.role
     tx.guard_rule(
       "the coast keeps a harbor master",
-      not is_harbor_master or is_still_here or count_harbor_masters(tx.members) > 0,
+      not is_harbor_master(tx.role) or is_still_here or count_harbor_masters(tx.members) > 0,
     )
   }
 }

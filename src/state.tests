@@ -1,9 +1,11 @@
 // These tests break each rule in `State.rules` on purpose. The routes never do, so nothing else
 // would notice if a rule were weakened or removed.
 
+import server/members
 import ./hours { Hours }
 import ./light { Sectors }
 import ./restoration { Works }
+import ./roles { harbor_master_role }
 import ./samples
 import ./tower { Keeper }
 
