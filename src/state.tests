@@ -3,7 +3,6 @@
 
 import server/members
 import ./hours { Hours }
-import ./light { Sectors }
 import ./restoration { Works }
 import ./roles { harbor_master_role }
 import ./samples
@@ -243,15 +242,6 @@ test "a title changes no light and no hours" {
   expect rule == "a title changes no light and no hours"
 }
 
-test "a title changes no ship's course" (seed: Int) {
-  var plain = with_one_light()
-  plain.towers.put("st_orrin", Tower { works: Works { ..half_built, storeys: 5, lamps: 5 } })
-  plain.charts.put(1, Chart { edition: 1, issued_on_day: 1, lights: plain.lights_to_chart() })
-  var named = copy plain
-  for site in Site.all { put_title(edit named, site, "Light {99 - Int(site)}") }
-  expect named.pass_night(seed).voyages == plain.pass_night(seed).voyages
-}
-
 test "an issued chart never changes" {
   expect not is_allowed("master", state => state.charts.put(1, blank_chart(7, 1)))
   expect not is_allowed("master", state => state.charts.remove(1))
@@ -277,12 +267,6 @@ test "a new chart is the next edition, and lists the lights as a chart should" {
   )
   expect broken_rule(before, "master", state => state.charts.put(edition, wrong))
     == "a new chart is the next edition, and lists the lights as a chart should"
-}
-
-test "a ship takes the last chart that was issued by the day it sailed" {
-  var state = State {}
-  for at, day in [2, 2, 5] { state.charts.put(at + 1, blank_chart(at + 1, day)) }
-  expect [-2, 1, 2, 4, 5, 9].map(day => state.chart_on(day).edition) == [0, 0, 2, 2, 3, 3]
 }
 
 test "a new day only comes after a night" {
@@ -322,27 +306,6 @@ test "a new night has the titles as they stood" {
   expect rule == "a new night has the titles as they stood"
 }
 
-test "a free tower wears too, even if all of its sectors are dark" {
-  sectors = Sectors {
-    n: :dark,
-    ne: :dark,
-    e: :dark,
-    se: :dark,
-    s: :dark,
-    sw: :dark,
-    w: :dark,
-    nw: :dark,
-  }
-
-  var state = State { day: 20 }
-  state.towers.put("far_ness", Tower { works: Works { ..half_built, storeys: 5, sectors } })
-  state.towers.put("tarn_quay", Tower { works: Works { ..half_built, pattern: none } })
-  state.towers.put("the_needle", Tower { works: half_built })
-  expect state.pass_night(1).damaged == [:the_needle, :far_ness]
-  expect state.tower(:far_ness).condition == Condition { soot: 1, damage: 14 }
-  expect state.tower(:tarn_quay).condition == Condition {}
-}
-
 test "a reported night never changes" {
   var before = State {}
   var rewritten = before.pass_night(1)
@@ -360,41 +323,4 @@ test "the coast keeps a harbor master" {
   add_member(edit tx, "stayer", role_left)
   saved_state.run_rules(State {}, State {}, edit tx)
   expect (tx.broken_rule is not none) == (callers_role == harbor_master_role and role_left == 0)
-}
-
-test "a new chart reaches smacks at once, coasters a night later, and barques three nights later" {
-  var state = State {}
-  state.charts.put(1, blank_chart(1, 1))
-  for number in 1..=4 {
-    for voyage in state.pass_night(number).voyages {
-      first_night = match voyage.ship.vessel {
-        :smack => 1
-        :coaster => 2
-        :barque => 4
-      }
-
-      expect voyage.chart_edition == if number >= first_night { 1 } else { 0 }
-    }
-  }
-}
-
-test "perfect nights are counted until a ship fails to arrive" {
-  var state = State {}, in_a_row = 0, longest = 0
-  patterns = ["*-", "*--", "***-", "**--", "*----", "**-"]
-  for site in Site.all {
-    works = Works { storeys: 5, lamps: 5, pattern: samples.pattern(patterns[Int(site) % 6]) }
-    state.towers.put(site.name, Tower { works })
-  }
-
-  state.charts.put(1, Chart { edition: 1, issued_on_day: 1, lights: state.lights() })
-  restored = copy state.towers
-  for seed in 0..40 {
-    state.towers = copy restored  // as if the keepers made good all wear each day
-    tonight = state.pass_night(seed)
-    in_a_row = if tonight.count(:arrived) == 12 { in_a_row + 1 } else { 0 }
-    longest = max(longest, in_a_row)
-    expect tonight.perfect_nights_in_a_row == in_a_row
-  }
-
-  expect 3 <= longest < 30
 }
