@@ -1,5 +1,6 @@
 // The stored data, and the rules that every change to it has to pass.
 part state/charting, state/nightfall
+part state/tower_rules, state/title_rules, state/chart_rules, state/night_rules, state/member_rules
 
 import server/saved_state { Tx }
 import server/store
@@ -63,175 +64,59 @@ pub fn State.remove_member(edit self, member_id: Str) {
   @towers.put(site.name, Tower { ..@tower(site), keeper: none })
 }
 
-// Whether `holds` is true of each tower that changed, given as it was and as it is.
-fn all_tower_changes(before: State, after: State, holds: fn(Tower, Tower) -> Bool) -> Bool {
-  after.towers.all_changes(before.towers, (_, was, now) => {
-    holds(was else Tower {}, now else Tower {})
-  })
-}
-
-// Whether `holds` is true of each site whose title changed.
-fn all_title_changes(before: State, after: State, holds: fn(Site) -> Bool) -> Bool {
-  Site.all.all(site => after.titles.of(site) == before.titles.of(site) or holds(site))
-}
-
 pub State is saved_state.Stored {
   keeps_members = true
   keeps_jobs = true
 
+  // These are all checked on every change. Each `proved require` in them is also proved of every
+  // route and job.
   fn rules(before: State, after: State, edit tx: Tx) {
     // A new table won't compile until it's listed here.
-    State { towers, charts, titles, nights, day } = after
+    State { towers: _, charts: _, titles: _, nights: _, day: _ } = after
 
-    fair_handover = all_tower_changes(before, after, (was, now) => {
-      is_adopted = was.keeper is none and now.is_kept_by(tx.user_id)
-      is_given_up = now.keeper is none and (was.is_kept_by(tx.user_id) or is_harbor_master(tx.role))
-      now.keeper == was.keeper or is_adopted or is_given_up
-    })
+    // state/tower_rules.stet
+    nobody_takes_a_tower(before, after, edit tx)
+    only_its_keeper_builds_or_spends_hours(before, after, edit tx)
+    all_work_is_paid_for(before, after, edit tx)
+    nothing_is_taken_down(before, after, edit tx)
+    wear_only_comes_with_a_night(before, after, edit tx)
+    only_its_keeper_shutters_for_a_gale(before, after, edit tx)
 
-    kept_fair_handover = tx.keeps_rule("nobody takes a tower from its keeper", fair_handover)
-    proved require kept_fair_handover
+    // state/title_rules.stet
+    only_its_keeper_changes_a_title(before, after, edit tx)
+    no_tower_takes_anothers_title(before, after, edit tx)
+    a_title_changes_no_light_or_hours(before, after, edit tx)
 
-    only_keeper = all_tower_changes(before, after, (was, now) => {
-      was.is_kept_by(tx.user_id) or (now.works == was.works and now.hours_left >= was.hours_left)
-    })
+    // state/chart_rules.stet
+    an_issued_chart_never_changes(before, after, edit tx)
+    a_chart_is_issued_today_by_a_harbor_master(before, after, edit tx)
+    a_new_chart_is_next_and_lists_the_lights(before, after, edit tx)
 
-    kept_only_keeper =
-      tx.keeps_rule("only its keeper builds on a tower or spends its hours", only_keeper)
-    proved require kept_only_keeper
+    // state/night_rules.stet
+    a_reported_night_never_changes(before, after, edit tx)
+    a_new_day_follows_a_night(before, after, edit tx)
+    a_new_night_ends_today_with_its_lights(before, after, edit tx)
+    a_new_night_has_todays_titles(before, after, edit tx)
 
-    // Upkeep may be done on one tower with the hours of another, so it's added up over the coast.
-    hours_change = towers.total_change(before.towers, tower => tower.hours_left)
-    upkeep_change = towers.total_change(before.towers, tower => tower.condition.hours_of_upkeep())
-    paid_for = all_tower_changes(before, after, (was, now) => {
-      if day != before.day { return now.works == was.works }
-      if upkeep_change != 0 {
-        return hours_change == upkeep_change
-          and now.hours_left <= was.hours_left
-          and now.works == was.works
-      }
+    // state/member_rules.stet
+    the_coast_keeps_a_harbor_master(edit tx)
 
-      now.hours_left == was.hours_left - hours_between(was.works, now.works)
-    })
-
-    kept_paid_for = tx.keeps_rule("all work comes out of the day's hours", paid_for)
-    proved require kept_paid_for
-
-    // Without this, taking a storey down would count as negative work, and bring its hours back.
-    still_stands = all_tower_changes(before, after, (was, now) => {
-      now.works.storeys >= was.works.storeys
-        and now.works.lamps >= was.works.lamps
-        and (now.works.pattern is not none or was.works.pattern is none)
-    })
-
-    kept_still_stands = tx.keeps_rule("nothing that's built is taken down", still_stands)
-    proved require kept_still_stands
-
-    // Without this, wear on one tower could pay for the upkeep of another.
-    fair_wear = all_tower_changes(before, after, (was, now) => {
-      if day != before.day { return now == was.at_dawn(false) or now == was.at_dawn(true) }
-      (now.condition.soot == was.condition.soot or now.condition.soot == 0)
-        and now.condition.damage <= was.condition.damage
-    })
-
-    kept_fair_wear = tx.keeps_rule("wear only comes with a night, and only goes by work", fair_wear)
-    proved require kept_fair_wear
-
-    fair_shutters = towers.all_changes(before.towers, (name, old_row, new_row) => {
-      (was, now) = (old_row else Tower {}, new_row else Tower {})
-      match (was.condition.is_shuttered, now.condition.is_shuttered) {
-        (false, true) => was.is_kept_by(tx.user_id) and before.is_struck(name)
-        (true, false) => day != before.day
-        else => true
-      }
-    })
-
-    kept_fair_shutters =
-      tx.keeps_rule("only its keeper shutters a tower, for a gale, and until dawn", fair_shutters)
-    proved require kept_fair_shutters
-
-    named_by_keeper =
-      all_title_changes(before, after, site => before.tower(site).is_kept_by(tx.user_id))
-    kept_named_by_keeper = tx.keeps_rule("only its keeper changes a tower's title", named_by_keeper)
-    proved require kept_named_by_keeper
-
-    free_titles =
-      all_title_changes(before, after, site => not titles.is_taken(titles.of(site), site))
-    kept_free_titles =
-      tx.keeps_rule("no tower takes a title that another has, or began with", free_titles)
-    proved require kept_free_titles
+    // No two towers ever have the same title. Keep this line here: a function only passes its
+    // helpers' `proved require`s on to the routes if it has one of its own.
     if not tx.skips_proof {
-      proved require if before.titles.are_distinct() { titles.are_distinct() }
+      proved require if before.titles.are_distinct() { after.titles.are_distinct() }
     }
-
-    only_a_name = all_title_changes(before, after, _ => {
-      day == before.day and all_tower_changes(before, after, (was, now) => now == was)
-    })
-
-    kept_only_a_name = tx.keeps_rule("a title changes no light and no hours", only_a_name)
-    proved require kept_only_a_name
-
-    kept_charts =
-      tx.keeps_rule("an issued chart never changes", charts.all_old_rows(before.charts, _ => false))
-    proved require kept_charts
-
-    issued_today = charts.all_new_values(
-      before.charts,
-      issued => issued.issued_on_day,
-      issued_on => is_harbor_master(tx.role) and issued_on == day,
-    )
-    kept_issued_today =
-      tx.keeps_rule("only the harbor master issues a chart, and never backdates it", issued_today)
-    proved require kept_issued_today
-
-    true_charts = charts.all_changes(before.charts, (edition, was, now) => match (was, now) {
-      (none, some(issued)) => issued.lights == before.lights_to_chart()
-        and issued.edition == edition
-        and edition == before.latest_chart().edition + 1
-      else => true
-    })
-
-    kept_true_charts = tx.keeps_rule(
-      "a new chart is the next edition, and lists the lights as a chart should",
-      true_charts,
-    )
-    proved require kept_true_charts
-
-    kept_nights = tx.keeps_rule(
-      "a reported night never changes",
-      nights.all_old_rows(before.nights, _ => false),
-    )
-    proved require kept_nights
-
-    is_next_day =
-      day == before.day + 1 and nights.has(before.day) and not before.nights.has(before.day)
-    kept_next_day =
-      tx.keeps_rule("a new day only comes after a night", day == before.day or is_next_day)
-    proved require kept_next_day
-
-    true_nights = nights.all_changes(before.nights, (number, was, now) => match (was, now) {
-      (none, some(night)) =>
-        number == before.day and day != before.day and night.lights == before.lights()
-      else => true
-    })
-
-    kept_true_nights =
-      tx.keeps_rule("a new night ends today, and has the lights as they stood", true_nights)
-    proved require kept_true_nights
-
-    true_titles = nights.all_changes(before.nights, (_, was, now) => match (was, now) {
-      (none, some(night)) => night.titles == before.titles
-      else => true
-    })
-
-    kept_true_titles = tx.keeps_rule("a new night has the titles as they stood", true_titles)
-    proved require kept_true_titles
-
-    // Nobody outranks a harbor master, so only a change of their own can remove one.
-    is_still_here = tx.members.get(tx.user_id)?.role == tx.role
-    tx.guard_rule(
-      "the coast keeps a harbor master",
-      not is_harbor_master(tx.role) or is_still_here or count_harbor_masters(tx.members) > 0,
-    )
   }
+}
+
+// Whether `holds` is true of each row that was added to a table, given with its key.
+fn all_new_rows<V: Copy + Owned + Equal>(
+  before: store.Table<Int, V>,
+  after: store.Table<Int, V>,
+  holds: fn(Int, V) -> Bool,
+) -> Bool {
+  after.all_changes(before, (key, was, now) => match (was, now) {
+    (none, some(row)) => holds(key, row)
+    else => true
+  })
 }
