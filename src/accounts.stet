@@ -34,7 +34,7 @@ pub fn add_routes(edit router: http.Router<Text>) {
   members.on_removed(edit router, database, (state, tx, _) => state.remove_member(tx.user_id))
 }
 
-// server/members limits these two itself.
+// `join` and `log_in` take `NoLimit` because server/members limits their rates itself.
 fn join(_: Anyone<NoLimit>, request: Request) -> Response {
   claim before members.sign_up_by_name(_, _) { Invitation.admits returned true }
 
@@ -46,13 +46,13 @@ fn join(_: Anyone<NoLimit>, request: Request) -> Response {
   members.sign_up_by_name(request, database)
 }
 
+fn log_in(_: Anyone<NoLimit>, request: Request) -> Response {
+  members.log_in_by_name(request, database)
+}
+
 // A body that can't be read has no invitation in it.
 fn offered_invitation(request: Request) -> Text? {
   account.text_if_sent(request, "invitation") catch error.Error { status: 400 | 415, .. } { none }
-}
-
-fn log_in(_: Anyone<NoLimit>, request: Request) -> Response {
-  members.log_in_by_name(request, database)
 }
 
 fn log_out(caller: SignedIn<Text>, request: Request) -> Response {

@@ -34,8 +34,7 @@ pub type Reading =
   | recognized(Site)    // Just one charted light fits.
   | guessed(Site)       // Several fit, and this one agrees best with the reckoning.
   | unsure(List<Site>)  // Several fit.
-  // It only fits a light that shouldn't be here, so the reckoning is in doubt.
-  | not_on_chart
+  | not_on_chart        // None fits, so the reckoning and its doubt stay as they were.
 
 // The light that the navigator took the ship's position from.
 pub fn Reading.taken_for(self) -> Site? {
@@ -118,10 +117,6 @@ fn Navigator.candidates(self, glimpse: Glimpse) -> List<Light> {
 }
 
 fn Navigator.interpret(self, glimpse: Glimpse) -> Reading {
-  claim if result.taken_for() is some(site) {
-    any charted in @chart.lights { charted.site == site and glimpse.could_be_of(charted) }
-  }
-
   claim @should_read(glimpse, result)
 
   possible = @candidates(glimpse).map(charted => charted.site)
