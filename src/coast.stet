@@ -115,17 +115,13 @@ pub spec fn Coast.has_no_land_between(self, tower: Point, ship: Point) -> Bool {
   }
 }
 
-proof fn spot_is_between(tower: Point, ship: Point, part: Int, whole: Int, square: Point) {
-  claim if passes_over(tower, ship, part, whole, square) { lies_between(tower, ship, square) }
-}
-
+// `is_in_view` tests whole squares, but the spec's rule is about every spot on the line. The prover
+// needs this lemma to get from one to the other.
 proof fn nothing_is_between(coast: Coast, tower: Point, ship: Point) {
   require coast.has_clear_line(tower, ship)
   claim coast.has_no_land_between(tower, ship)
 
   prove every square: Point, part: Int, whole: Int {
     if passes_over(tower, ship, part, whole, square) { lies_between(tower, ship, square) }
-  } by {
-    spot_is_between(tower, ship, part, whole, square)
   }
 }

@@ -56,10 +56,12 @@ spec fn turned(beats: [Bool], start: Int) -> [Bool] {
   if 0 <= start <= beats.size { beats[start..] + beats[..start] } else { beats }
 }
 
+// The spec's rule. No other proof uses it, but it's what README.md calls proved.
 pub proof fn starting_point_never_matters(beats: [Bool], other: [Bool], start: Int) {
   require 0 <= start < beats.size, other == beats[start..] + beats[..start]
   claim Pattern.of(other) == Pattern.of(beats)
 
+  // Each turn of one is a turn of the other, so the brightest turn is the same for both.
   prove every at in 0..beats.size {
     turned(other, at) == turned(beats, (start + at) % beats.size)
   }

@@ -190,6 +190,7 @@ fn could_not_tell(seen: Site, candidates: [Site], titles: Titles) -> Text {
   "She saw {name}, but couldn't tell whether it was {names.join(" or ")}."
 }
 
+// `could_not_tell` needs this, since the prover doesn't know that a join keeps each word whole.
 proof fn join_contains(words: [[u8]], separator: [u8], word: [u8]) {
   require words.has(word)
   claim words.join(separator).contains(word)

@@ -64,8 +64,10 @@ pub spec fn Titles.are_distinct(self) -> Bool {
   }
 }
 
+// So a new coast begins with distinct titles, which `State.rules` proves that every change keeps.
 pub proof fn first_titles_are_distinct() { claim Titles {}.are_distinct() }
 
+// So a keeper can always go back to their tower's first title.
 pub proof fn first_title_is_never_taken(titles: Titles, site: Site) {
   require titles.are_distinct()
   claim not titles.is_taken(site.first_title, site)

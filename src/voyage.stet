@@ -113,6 +113,7 @@ pub fn sail(ship: Ship, chart: Chart, lights: [Light], weather: Weather, edit rn
     log.push(Watch { position, sighting, reckoning, heading })
 
     // The new line leaves the earlier ones alone, so the replay only has one more watch to follow.
+    // The prover needs these steps to carry each invariant over to the longer log.
     prove log[..log.size - 1] == so_far
     prove is_steered_by(chart, ship, log)
     prove follows_headings(ship.start, log[..log.size - 1], position, weather.tide)
@@ -136,6 +137,7 @@ pub fn sail(ship: Ship, chart: Chart, lights: [Light], weather: Weather, edit rn
     }
   }
 
+  // A `break` skips the invariants, so these restate what the claim needs from them.
   prove follows_headings(ship.start, log, position, weather.tide)
   prove if outcome is :ran_aground { log.any(it => it.has_mistake()) }
   Voyage { ship, chart_edition: chart.edition, log, end: position, outcome }
