@@ -19,15 +19,13 @@
 
 ### Members
 - A keeper's login name is shown to other members.
-- A token stops working 30 days after its login, even if it's used daily.
 - The harbor master's account is made once for each name in `HARBOR_MASTER`, and needs no invitation. A new `HARBOR_MASTER_PASSWORD` doesn't change its password, and if the account is deleted, it takes a new name to make another.
 - The last harbor master's `DELETE /me` is refused before any password is asked for or checked.
 - A join without the invitation gets its 403 even if the body is malformed, but one over the size limit gets 413.
 - The harbor master can remove a member whose name is an email address. As at login, capitals and spaces around the name don't matter. A path that can't be read, such as one with a control character, gets 400 from any caller.
 
 ### Towers and work
-- A supporter keeps at most one tower. A thirteenth can watch, but has to wait for a tower to be given up.
-- A keeper can't give up a tower once any of its own hours were spent today, there or in helping elsewhere. The harbor master can free it, and so does deleting or removing the account.
+- A thirteenth supporter can join and watch, but has to wait for a tower to be given up.
 - The harbor master may keep a tower too, and may work on each free tower in turn, or help anywhere with its hours.
 - A tower keeps its light, soot, damage, shutters and remaining hours when it's freed. It goes on shining without a keeper, and so goes on gaining soot and damage.
 - Setting the pattern or the sectors that a tower already has takes no hours.
@@ -35,7 +33,7 @@
 - For cleaning and repairs, bad input is refused first, then `not_a_keeper`, and then `nothing_to_do`.
 
 ### Lights
-- Two towers may show the same pattern.
+- Two towers may choose the same pattern, and each then lists the other in `same_pattern_as`.
 - A pattern is shown in its shortest form, from the beat that puts the most light first. So `*-*-` is the same pattern as `*-`, and `-*--**` comes back as `**-*--`.
 - A sector is named for where the ship lies from the tower, so `s` is seen from the south.
 - A line of sight that grazes a corner of land is blocked. Reefs hide nothing, and no height sees over land.
@@ -49,8 +47,7 @@
 ### Charts and nights
 - A chart is refused if it would list the same lights as the last one. Edition 0 is the old survey, which has no lights.
 - A ship counts a glimpse against a charted light only within that light's charted range and color, and where no land would hide it. So a longer range does little until it's charted.
-- A lookout catches at most one glimpse in a watch, of any one light in sight. A night has 36 watches.
-- A glimpse gives the light's exact bearing and distance, so one recognized light fixes a ship's place.
+- A glimpse may be of any one light in sight. It gives that light's exact bearing and distance, so one recognized light fixes a ship's place.
 - Fog and tide may spoil a night even on a finished coast.
 - A ship that hasn't arrived or grounded by dawn counts as having waited offshore. If she was under way in the last watch, her story says that she was still making for harbor, and blames no light. Each night has a new fleet.
 - A ship that waited because she was unsure gets "She couldn't tell A from B." If the light that she last saw, C, isn't among those that she considered, it's "She saw C, but couldn't tell whether it was A or B."

@@ -1,58 +1,72 @@
 # Lights Along the Coast
 
-An HTTP service for a cooperative game. Up to twelve supporters each restore a ruined lighthouse and
-choose its flash pattern. Each night twelve ships catch fragments of those patterns through fog,
-match them against their charts, and steer for harbor. A night is perfect if they all arrive. See how
-many perfect nights in a row your coast can manage, as soot gathers and gales strike.
+This is a cooperative game for the supporters of a lighthouse restoration, played through an HTTP
+service. Up to twelve players each adopt a ruined tower on an invented coast, and become its keeper.
+They spend each day's hours on rebuilding it, and choose the pattern that it flashes. A harbor master
+issues charts of the lights.
+
+Each night twelve ships catch fragments of those patterns through fog, match them against their charts,
+and steer for harbor. In the morning, the keepers read which ships arrived, which waited offshore and
+which mistook one light for another. A night is perfect if they all arrive. The aim is to manage as many
+perfect nights in a row as you can, while soot gathers and gales strike.
 
 ## Run it
+
+Build the server, which takes a few minutes the first time. Then start it with a name and a password for
+the harbor master:
 
     stet build
     HARBOR_MASTER=master HARBOR_MASTER_PASSWORD='fog on the water' tmp/main
 
-It listens on `HOST` and `PORT` (127.0.0.1:8080), and keeps its data in the folder `DATA` (data).
-Open http://127.0.0.1:8080/coast/map.svg to see the coast. Then, in another shell, play a first day:
+It listens on 127.0.0.1:8080, and keeps its data in the folder `data`. Set `HOST`, `PORT` or `DATA` to
+change those. Open http://127.0.0.1:8080/coast/map.svg to see the coast. Before you let anyone else
+reach the server, [set an invitation](#keep-the-coast).
+
+## Play a first day
+
+In another shell, join as Ann and log in as the harbor master. Each gets a token, which goes with their
+later requests. **A token lasts 30 days,** even if it's used daily, and then you have to log in again.
 
     U=127.0.0.1:8080
     token() { sed 's/.*"token":"\([^"]*\)".*/Authorization: Bearer \1/'; }
     ANN=$(curl -s $U/join --json '{"name":"ann","password":"a long password"}' | token)
     MASTER=$(curl -s $U/login --json '{"name":"master","password":"fog on the water"}' | token)
 
+Ann adopts St Orrin, and gives it a storey, a lamp and a pattern:
+
     curl -H "$ANN" -X POST $U/towers/st_orrin/keeper
     curl -H "$ANN" -X POST $U/towers/st_orrin/storeys
     curl -H "$ANN" -X POST $U/towers/st_orrin/lamps
     curl -H "$ANN" -X PUT $U/towers/st_orrin/pattern --json '{"pattern":"**-*--"}'
+
+Each reply is the tower, as JSON. The last has `"showing":"**-*--"`, `"range":6` and `"hours_left":1`.
+So the tower is lit and reaches six miles, and Ann has one of today's six hours left.
+
+The harbor master puts the new light on a chart and calls the night, and then Ann reads its report:
+
     curl -H "$MASTER" -X POST $U/charts
     curl -H "$MASTER" -X POST $U/nights
     curl -H "$ANN" $U/nights/1
 
-One small light brings few ships in. It takes most of the towers, and about a week's work.
+The report is one long line of JSON, with three parts to look for:
 
-## Keep the coast
+- `summary` counts the ships that `arrived`, `waited_offshore` and `ran_aground`.
+- `ships` has each ship's `story`, which says in plain words how her night went.
+- `lights` says how often St Orrin was `glimpsed`, and how often it was rightly `identified`.
 
-**Set an invitation,** or one stranger can join twelve times and take every tower. With
-`INVITATION='keep the lamps lit'`, `POST /join` needs a field `invitation` with exactly that text, and
-otherwise gets 403 `not_invited`. The phrase has to have at least eight characters, or the server won't
-start. Choose a long one, since wrong guesses aren't slowed down. It may change at each start, and
-those who have joined log in without it.
+This prints just the twelve stories:
 
-**Remove a member** as the harbor master, with `DELETE /members/:name`. Their tokens and password stop
-working, and their name and tower are free at once. The tower keeps its light and its hours. To keep
-them from joining again, change the invitation first. `GET /members` has everyone's name, as it was
-written at joining, sorted by code point.
+    curl -s -H "$ANN" $U/nights/1 | grep -o '"story":"[^"]*"'
 
-**Replace a harbor master.** The last one can't leave: `DELETE /me` gets 409 `last_harbor_master`. If
-the password leaks, start the server with a new `HARBOR_MASTER` name, which no member has, and a new
-password. Then log in to the old account, and delete it with `DELETE /me`.
-
-**Upgrade** by starting the new build on the same data. A coast from before soot and gales opens with
-clean, sound towers, and one from before titles has each tower under its first title. Take a backup
-first, since the old build won't open what the new one has written.
+The fleet and the weather are random, but most of the stories will end in "She saw no light all night."
+One small light brings few ships in, if any. It takes most of the towers, and about a week's work. Open
+http://127.0.0.1:8080/nights/1/map.svg to see where the ships went.
 
 ## How to play
 
-Each tower has six hours of work a day, which can't be saved up. It's lit once it has a lamp and a
-pattern, and its range is the lesser of its horizon and its lamps' reach.
+A day ends at midnight UTC, or sooner if the harbor master calls the night. Each tower has six hours of
+work a day, which can't be saved up. It's lit once it has a lamp and a pattern, and its range is the
+lesser of its horizon and its lamps' reach.
 
 | Job | Hours | What it does |
 |-|-|-|
@@ -61,12 +75,20 @@ pattern, and its range is the lesser of its horizon and its lamps' reach.
 | A pattern | 1 | 2 to 12 beats of `*` (lit) and `-` (dark), with at least one of each |
 | Sectors | 2 | `white`, `red`, `green` or `dark` toward each of `n`, `ne` … `nw`. Red and green cut the lamps' reach by a third |
 
+### Guide the ships
+
+A night has 36 *watches*, which are the ships' turns. In each watch, a ship's lookout may glimpse one
+light, and her navigator then sails on or lies at anchor. The navigator goes by the *reckoning*, which is
+where they believe the ship to be. It may be miles out at dusk, and the tide adds to the error. A light
+that's rightly recognized corrects the reckoning, but one that's mistaken can lead her onto the rocks.
+
 - **Be unlike your neighbors.** A lookout catches only 4 to 8 beats, and `*--*` could come from `*--`
   or from `**--`. If several charted lights fit, a careful navigator waits and a bold one guesses. A
   navigator will believe that the reckoning is ten miles out, and it may be wrong already, so lights
   fifteen miles apart or more can be confused. A colored sector tells similar lights apart.
-- **Change with care.** A smack carries today's chart, a coaster yesterday's, and a barque the one of
-  three days ago. Until a new chart reaches them, your light may be ignored, or taken for another.
+- **Change with care.** A *smack*, which is a small fishing boat, carries today's chart. A *coaster*, which
+  trades along the shore, has yesterday's, and an ocean-going *barque* has the one of three days ago.
+  Until a new chart reaches them, your light may be ignored, or taken for another.
 - **Light the whole way in.** Without a known light, a navigator grows less sure of the ship's place,
   and anchors sooner than risk the rocks. Land hides a light, and fog cuts up to 30% off its range.
 
@@ -118,6 +140,13 @@ then on, in the ships' stories and on the maps, and keeps it when it's freed. It
 - A title that another tower has now, or began with, gets 409 `title_taken`. For this, the capitals A
   to Z match their small letters. So you can always go back to your tower's first title, by sending it.
 
+### Give up your tower
+
+You can keep one tower at a time, and `DELETE /towers/:site/keeper` gives it up. **You can't give it up
+once you've spent any of its hours today,** whether on that tower or in helping at another. That gets
+409 `worked_today`, so wait until the next day. A neighbor's help doesn't hold you back, and nor does a
+new title. The harbor master can free a tower at any time, and deleting your account frees yours.
+
 ### Read the maps
 
 Every map has each light's whole pattern under its tower, as `●` (lit) and `○` (dark), whatever the
@@ -154,107 +183,108 @@ titles may run into each other. All of this is measured in the DejaVu fonts.
 
 Send an `idempotency-key` header with a write to make it safe to retry.
 
-## What's proved
+## Keep the coast
 
-Each rule says where its proof stops, and three gaps are shared. No proof rules out a panic. Those about
-stored data trust the library's store and sign-in. Those about ships and lights rely on two lookups
-that are only tested: where the land and reefs are, and which color a tower shows toward a compass point.
+**Set an invitation,** or one stranger can join twelve times and take every tower. With
+`INVITATION='keep the lamps lit'`, `POST /join` needs a field `invitation` with exactly that text, and
+otherwise gets 403 `not_invited`. The phrase has to have at least eight characters, or the server won't
+start. Choose a long one, since wrong guesses aren't slowed down. It may change at each start, and
+those who have joined log in without it.
 
-**Ships**
-- A ship steers only by what it saw and the chart it sailed with. In each of the night's watches, it
-  decides just as a navigator ashore would, who began with the same chart, harbor, temper and belief
-  about its position, and is told only what the lookout has glimpsed. Nothing moves it but its own
-  steering and the tide. That its steering leads to harbor is only tested.
-- A ship carries the last chart that was issued by the day it left port, and the old survey only if
-  there was none. How many days ago each kind of vessel left is only tested.
-- A navigator matches a glimpse to just the charted lights that fit it. A light fits if it would show
-  that color and those beats to a ship on open water, and would put the ship within ten miles of where
-  it's believed to be, both north to south and east to west. So no navigator believes that a light was
-  seen through a headland or beyond its charted range.
-- If one light fits, it's recognized. If several do, a careful navigator takes none, and a bold one
-  takes one that agrees best with where the ship is believed to be.
-- No ship runs aground unless it mistook one light for another. A ship that arrived ended beside its
-  harbor, one that grounded ended on land or a reef, and one that waited stayed out until dawn.
+**Remove a member** as the harbor master, with `DELETE /members/:name`. Their tokens and password stop
+working, and their name and tower are free at once. The tower keeps its light and its hours. To keep
+them from joining again, change the invitation first. `GET /members` has everyone's name, as it was
+written at joining, sorted by code point.
 
-**Lights**
-- Beats that differ only in their starting point make the same pattern. That the pattern still
-  flashes as it was written is only tested, though on every possible pattern. Telling keepers that
-  they share a pattern is only tested too.
-- Every sighting is of one of that night's lights, with no land on the straight line to it but the
-  square that the tower stands on. It's never from a dark sector, has its sector's color, and is within
-  that color's range in that night's fog. Its beats are a true piece of the pattern, as many as that
-  fog allows. Each fog's numbers, and that lookouts do catch glimpses, are only tested.
-- A night is stored with just the lights that the towers gave that evening: none from a shuttered
-  tower, `*-` from a damaged one, and the ranges in the table above, allowing for soot. Its twelve ships
-  sailed past those lights and no others, by all the rules above.
-- Cleaned, repaired and open, a light is exactly what was built. Soot and damage never put it out,
-  change its sectors or lengthen its range.
+**Replace a harbor master.** The last one can't leave: `DELETE /me` gets 409 `last_harbor_master`. If
+the password leaks, start the server with a new `HARBOR_MASTER` name, which no member has, and a new
+password. Then log in to the old account, and delete it with `DELETE /me`.
 
-**Reports**
-- A night's totals count its ships' outcomes. Its report has each ship with its own chart's edition
-  and outcome, every mistake that it made, and no others. The counts for each light, the logbook's
-  lines, and the routes that find a night and send it as JSON are only tested.
-- If a ship made no mistake, and lay at anchor at dawn unsure of her last sighting, her story names the
-  light that she really saw. That no other ship is said to have been unsure, the rest of each story's
-  words, and putting it in the report, the logbook and the map are only tested.
+**Upgrade** by starting the new build on the same data. A coast from before soot and gales opens with
+clean, sound towers, and one from before titles has each tower under its first title. Take a backup
+first, since the old build won't open what the new one has written.
 
-**Work**
-- A job does just what was asked, at its price in hours. It's only refused for lack of room, of hours,
-  of anything to clean or repair, or of a gale, and then costs nothing. That each route asks for the
-  right job on the right tower, lets the right keepers in, and names the right refusal is only tested.
-- A night gives every tower its six hours back, opens it, adds just the soot and damage described
-  above, and leaves the rest of it alone. Gales strike on just the nights and towers given above, and
-  a night is stored with just the towers that were damaged. The order of that list, the forecast in
-  `next_gale`, and sending any of this as JSON are only tested.
+## What's proved and what's only tested
 
-**Members**
-- `POST /join` is the only route that signs people up with a password, and they first have to pass the
-  invitation's check. While an invitation is set, that passes its exact phrase and nothing else. That
-  the check is given the right phrases, from `INVITATION` and from the request, is only tested.
-- `GET /members` is behind the library's check for staff. That only harbor masters count as staff, and
-  what the list holds, are only tested.
-- Freeing a removed member's tower leaves every tower's work and hours as they were, and every other
-  keeper in place. That the tower does get freed when its keeper leaves, or by the time of the harbor
-  master's reply when they're removed, is only tested.
+**Proved** means that the compiler has shown it for every input. **Only tested** means that it held in
+the cases that the tests try. In each table, the right column has the related things that have no proof.
 
-**Every route and background job.** These are also checked on every change, as the server runs.
-- Nobody but its keeper changes a tower's storeys, lamps, sectors or chosen pattern, spends its hours
-  or shutters it, and nobody but its keeper or the harbor master frees it.
-- All work, on any tower, comes once out of the day's six hours of a tower that the worker keeps. That
-  limits each tower, and not each person: someone who deletes their account and joins again can adopt
-  another free tower, and spend its hours too.
-- No storey or lamp is taken down, and a pattern is never taken away.
-- Nobody but its keeper changes a tower's title, and never to one that another tower has or began with.
-  So no two towers ever have the same title, and a tower's first title is never taken from it.
-  Two titles can still look the same, as when one has a Cyrillic letter.
-- A change of title leaves the day, and every tower's keeper, works, wear and hours, as they were.
-- Soot and damage only come with a night. Shutters only close for that night's gale, and only open at
-  dawn.
-- A new day only comes after a night. A new night ends the day, and has the lights and titles as they
-  stood. That a keeper can't call a night, and so get more hours, is only tested.
-- Only the harbor master issues a chart. It's the next edition, is dated today, and has the lights as
-  they would be if clean and open, with `*-` for a damaged one.
-- An issued chart and a stored night never change. A night's stories and picture aren't stored, and
-  are made from its logbooks and its own titles when they're read.
+Three gaps are shared. No proof rules out a panic. Those about stored data trust the library's store and
+sign-in. Those about ships and lights rely on two lookups that are only tested: where the land and reefs
+are, and which color a tower shows toward a compass point.
 
-## What's only tested
+### The three rules in SPEC.md
 
-Besides what's named above:
+| Proved | Only tested |
+|-|-|
+| **A ship steers only by what it saw and the chart it sailed with.** In each watch, it decides just as a navigator ashore would, who began with the same chart, harbor, temper and reckoning, and is told only what the lookout has glimpsed. Nothing moves it but its own steering and the tide. | Its steering leads to harbor. |
+| **Two patterns that differ only in their starting point count as identical.** | A pattern still flashes as it was written, which is tried on every possible pattern. Keepers are told when they share one. |
+| **A light is never seen through a headland or beyond its range.** Every sighting is of one of that night's lights, with no land on the straight line to it but the square that the tower stands on. It's within the range of its color in that night's fog. | Each fog has the right numbers, and lookouts do catch glimpses. |
 
-- That ships do arrive, that more work and clearer patterns bring in more of them, and that a careful
-  navigator with a true chart never mistakes a light.
-- One tower to a supporter, and that the coast never loses its last harbor master. Both are also
-  checked on every change.
-- That only its owner or the harbor master removes an account, which the library also checks on every
-  removal, and that its tokens and password then stop working.
-- That the invitation's phrase is in no reply, log or stored file.
-- When night falls, who may call one, who may read what, and the count of perfect nights.
-- Which titles are well formed, that the route saves the one that was sent, and its refusals.
-- Looking up a tower's title for its reply, the stories and the maps.
-- That a title changes no ship's course. The code that sails the ships isn't given the titles.
-- The pictures, requests that race, and recovery from crashes and disk faults.
-- That older data still opens, on the samples in src/before_upkeep, src/before_titles and
+### Ships and lights
+
+| Proved | Only tested |
+|-|-|
+| A sighting is never from a dark sector, and has its sector's color. Its beats are a true piece of the pattern, as many as the fog allows. | |
+| A ship carries the last chart that was issued by the day it left port, and the old survey, which has no lights, only if there was none. | Each kind of vessel left the right number of days ago. |
+| A navigator matches a glimpse to just the charted lights that fit it. A light fits if it would show that color and those beats to a ship on open water, and would put the ship within ten miles of its reckoning, both north to south and east to west. So no navigator believes that a light was seen through a headland or beyond its charted range. | |
+| If one light fits, it's recognized. If several do, a careful navigator takes none, and a bold one takes one that agrees best with the reckoning. | A careful navigator with a true chart never mistakes a light. |
+| No ship runs aground unless it mistook one light for another. A ship that arrived ended beside its harbor, one that grounded ended on land or a reef, and one that waited stayed out until dawn. | Ships do arrive, and more work and clearer patterns bring in more of them. |
+| A night is stored with just the lights that the towers gave that evening: none from a shuttered tower, `*-` from a damaged one, and the ranges given above, allowing for soot. Its twelve ships sailed past those lights and no others, by all the rules above. | |
+| Cleaned, repaired and open, a light is exactly what was built. Soot and damage never put it out, change its sectors or lengthen its range. | |
+
+### Reports
+
+| Proved | Only tested |
+|-|-|
+| A night's totals count its ships' outcomes. Its report has each ship with its own chart's edition and outcome, every mistake that it made, and no others. | The counts for each light, the count of perfect nights and the logbook's lines are right. The routes find the right night, and send it as JSON. |
+| If a ship made no mistake, and lay at anchor at dawn unsure of her last sighting, her story names the light that she really saw. | No other ship is said to have been unsure. The rest of each story is right, and it reaches the report, the logbook and the map. |
+
+### Work and weather
+
+| Proved | Only tested |
+|-|-|
+| A job does just what was asked, at its price in hours. It's only refused for lack of room, of hours, of anything to clean or repair, or of a gale, and then costs nothing. | Each route asks for the right job on the right tower, lets the right keepers in, and names the right refusal. |
+| A night gives every tower its six hours back, opens it, adds just the soot and damage described above, and leaves the rest of it alone. Gales strike on just the nights and towers given above, and a night is stored with just the towers that were damaged. | That list runs west to east, the forecast in `next_gale` is right, and all of this is sent correctly as JSON. |
+
+### Members
+
+| Proved | Only tested |
+|-|-|
+| `POST /join` is the only route that signs people up with a password, and they first have to pass the invitation's check. While an invitation is set, that passes its exact phrase and nothing else. | The check is given the right phrases, from `INVITATION` and from the request. The phrase is in no reply, log or stored file. |
+| `GET /members` is behind the library's check for staff. | Only harbor masters count as staff, and the list is right. |
+| Freeing a removed member's tower leaves every tower's work and hours as they were, and every other keeper in place. | The tower does get freed when its keeper leaves, or by the time of the harbor master's reply when they're removed. |
+
+### Every change to the stored data
+
+These are proved of every route and background job, and the server also checks them as it runs.
+
+| Proved | Only tested |
+|-|-|
+| Nobody but its keeper changes a tower's storeys, lamps, sectors or chosen pattern, spends its hours or shutters it, and nobody but its keeper or the harbor master frees it. | |
+| All work, on any tower, comes once out of the day's six hours of a tower that the worker keeps. That limits each tower, and not each person: someone who deletes their account and joins again can adopt another free tower, and spend its hours too. | A keeper can't give up a tower whose hours were spent today. |
+| No storey or lamp is taken down, and a pattern is never taken away. | |
+| Soot and damage only come with a night. Shutters only close for that night's gale, and only open at dawn. | |
+| Nobody but its keeper changes a tower's title, and never to one that another tower has or began with. So no two towers ever have the same title, though two can look the same, and a tower's first title is never taken from it. | The route takes just the titles that are well formed, saves the one that was sent, and names the right refusal. Replies, stories and maps look up the right title. |
+| A change of title leaves the day, and every tower's keeper, works, wear and hours, as they were. | A title changes no ship's course. The code that sails the ships isn't given the titles. |
+| Only the harbor master issues a chart. It's the next edition, is dated today, and has the lights as they would be if clean and open, with `*-` for a damaged one. | |
+| A new day only comes after a night. A new night ends the day, and has the lights and titles as they stood. | Night falls at midnight, or at the harbor master's call. No other keeper can call one, and so get more hours. |
+| An issued chart and a stored night never change. | Later work and titles don't change a night's stories or picture. They aren't stored, but are made from its logbooks and its own titles when they're read. |
+
+### Only tested, with no proof
+
+- A supporter keeps at most one tower, and the coast never loses its last harbor master. The server also
+  checks both on every change.
+- Only its owner or the harbor master removes an account, which the library also checks on every
+  removal. Its tokens and password then stop working.
+- Guests can't read the towers, the charts or the nights' reports, and a token lasts 30 days.
+- The maps show what's described above.
+- Requests that race get the right answers, and the server recovers from crashes and disk faults.
+- Older data still opens. The samples are in src/before_upkeep, src/before_titles and
   src/before_invisibles.
-- That the routes put all of this together. A test plays three weeks of drawn work, upkeep, titles,
-  charts and nights over HTTP, and holds the hours, the wear, the titles, the charts carried and every
-  sighting to a plain model in src/model.tests.
+- The routes put all of this together. A test plays three weeks of random work, upkeep, titles, charts
+  and nights over HTTP, and compares the hours, the wear, the titles, the charts carried and every
+  sighting with a plain model in src/model.tests.
+
+To check all of it, run `stet prove --thorough` and then `stet test --thorough --scripts`. AGENTS.md says
+where things are in the code.
